@@ -1,0 +1,44 @@
+// Windings, and how they cancel. A list of windings is a word in the free group on the posts.
+
+// The posts stand in this order, from west to east.
+pub table Post | letter: Str {
+  a            | "A"
+  b            | "B"
+  c            | "C"
+  d            | "D"
+}
+
+pub data Winding { post: Post, is_clockwise: Bool }
+
+pub fn Winding.undoes(self, other: Winding) -> Bool {
+  @post == other.post and @is_clockwise != other.is_clockwise
+}
+
+// Returns the windings that are left when the rope is drawn tight.
+pub fn cancel(windings: [Winding]) -> List<Winding> {
+  var left = List<Winding>()
+  for winding in windings {
+    if left.last() is some(last) and winding.undoes(last) {
+      _ = left.pop()
+    } else {
+      left.push(winding)
+    }
+  }
+
+  left
+}
+
+pub fn without(windings: [Winding], pulled: [Post]) -> List<Winding> {
+  windings.filter(winding => not pulled.has(winding.post))
+}
+
+pub fn comes_free(windings: [Winding], pulled: [Post]) -> Bool {
+  cancel(without(windings, pulled)).is_empty()
+}
+
+// Writes a clockwise winding as A, and a counterclockwise one as A'.
+pub fn Winding.label(self) -> Text { "{@post.letter}{if @is_clockwise { "" } else { "'" }}" }
+
+pub fn labels(windings: [Winding]) -> Text {
+  if windings.is_empty() { "nothing" } else { windings.map(winding => winding.label()).join(" ") }
+}
