@@ -1,4 +1,5 @@
 // Windings, and how they cancel. A list of windings is a word in the free group on the posts.
+part winding_proofs
 
 // The posts stand in this order, from west to east.
 pub table Post | letter: Str {
@@ -16,8 +17,12 @@ pub fn Winding.undoes(self, other: Winding) -> Bool {
 
 // Returns the windings that are left when the rope is drawn tight.
 pub fn cancel(windings: [Winding]) -> List<Winding> {
+  claim result == tightened(windings)
+
   var left = List<Winding>()
-  for winding in windings {
+  for at, winding in windings {
+    invariant left == tightened(windings[..at])
+
     if left.last() is some(last) and winding.undoes(last) {
       _ = left.pop()
     } else {
@@ -29,10 +34,15 @@ pub fn cancel(windings: [Winding]) -> List<Winding> {
 }
 
 pub fn without(windings: [Winding], pulled: [Post]) -> List<Winding> {
+  claim result == standing(windings, pulled)
+
   windings.filter(winding => not pulled.has(winding.post))
 }
 
 pub fn comes_free(windings: [Winding], pulled: [Post]) -> Bool {
+  claim result == frees(windings, pulled)
+
+  proof any_order_will_do(standing(windings, pulled))
   cancel(without(windings, pulled)).is_empty()
 }
 
