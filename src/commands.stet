@@ -1,0 +1,38 @@
+// Reads the lines that a player types. Capitals make no difference.
+import ./route { Move, Step }
+import ./windings { Post, Winding }
+
+// Reads moves such as "north e e s", "nees" or "A B A' B'".
+pub fn read_moves(text: Str) -> List<Move>? {
+  var moves = List<Move>()
+  for word in plain(text).words() {
+    if Step.from_name(word) is some(step) {
+      moves.push(:step(step))
+      continue
+    }
+
+    var rest = word
+    while not rest.is_empty() {
+      (move, size) = try first_move(rest)
+      moves.push(move)
+      rest = rest[size..]
+    }
+  }
+
+  moves
+}
+
+// Returns the move that the text starts with, and how many bytes it takes.
+fn first_move(text: Str) -> (Move, Int)? {
+  letter = text.first_bytes(1)
+  if Step.all.first_where(step => step.name.first_bytes(1) == letter) is some(step) {
+    return (:step(step), 1)
+  }
+
+  post = try Post.from_name(letter)
+  is_clockwise = text.get(1) != '\''
+  (:wind(Winding { post, is_clockwise }), if is_clockwise { 1 } else { 2 })
+}
+
+// Some keyboards curl an apostrophe, and some people put commas in a list.
+fn plain(text: Str) -> Text { text.lower_ascii().replace("’", "'").replace(",", " ") }

@@ -1,0 +1,21 @@
+const clockwise_a = Move.wind(Winding { post: :a, is_clockwise: true })
+const counterclockwise_b = Move.wind(Winding { post: :b, is_clockwise: false })
+
+expect read_moves("North e  sw") == [:step(:north), :step(:east), :step(:south), :step(:west)]
+expect read_moves("A B'") == [clockwise_a, counterclockwise_b]
+expect read_moves("b’a, s") == [counterclockwise_b, clockwise_a, :step(:south)]
+
+test "a line with anything else in it isn't a route" {
+  expect read_moves(each("A x", "A''", "'", "A '", "n'", "é", "Aé", "norther")) is none
+}
+
+test "moves read back as they're written" (moves: List<Move>, has_spaces: Bool) {
+  words = moves.map(move => match move {
+    :step(step) => "{step.name.first_bytes(1)}"
+    :wind(winding) => winding.label()
+  })
+
+  expect read_moves(words.join(if has_spaces { " " } else { "" })) == moves
+}
+
+test "no text makes the reader panic" (text: Text) { _ = read_moves(text) }
