@@ -1,0 +1,121 @@
+// The fields that the ship visits, from the easiest to the hardest.
+import ./commands { read_moves }
+import ./field { Field, Term }
+import ./route { PostCount }
+import ./windings { Post }
+
+pub data Stop { name: Text, farmer_says: Text, hint: Text, field: Field }
+
+// This is worked out as the program is built, so a wrong answer stops the build. The first term in
+// every field is that the rope holds while all of the posts stand.
+fn field(posts: PostCount, frees: [List<Post>], holds: [List<Post>], answer: Str) -> Field {
+  var terms: List<Term> = [Term { pulled: [], must_come_free: false }]
+  for pulled in frees { terms.push(Term { pulled, must_come_free: true }) }
+  for pulled in holds { terms.push(Term { pulled, must_come_free: false }) }
+
+  moves = read_moves(answer) else panic("an answer is written as moves")
+  Field.new(posts, terms, moves) else panic("a field's answer meets its terms")
+}
+
+pub const stops: List<Stop> = [
+  Stop {
+    name: "The Lone Post",
+    farmer_says: "Tie up if you must. When I pull that post, I want you gone.",
+    hint: "Go round the post: type n e s w, and then moor.",
+    field: field(1, frees: [[:a]], holds: [], answer: "A"),
+  },
+  Stop {
+    name: "Belt and Braces",
+    farmer_says: "My posts are rotten. Don't you drift off unless both come out.",
+    hint: "Each post needs a winding of its own. One big loop can make both.",
+    field: field(2, frees: [[:a, :b]], holds: [[:a], [:b]], answer: "A B"),
+  },
+  Stop {
+    name: "Either Will Do",
+    farmer_says: "I'll pull whichever post is nearer, and I'm only pulling one.",
+    hint: "Wind A and later unwind it, with B in between so that they can't cancel.\n"
+      + "Then B needs unwinding too.",
+    field: field(2, frees: [[:a], [:b]], holds: [], answer: "A B A' B'"),
+  },
+  Stop {
+    name: "The Goat's Post",
+    farmer_says: "Either end post lets you go. The goat pulls up B daily, so that mustn't.",
+    hint: "Pulling a post does nothing if the rope never went behind it.",
+    field: field(3, frees: [[:a], [:c]], holds: [[:b]], answer: "A C A' C'"),
+  },
+  Stop {
+    name: "The Gatepost",
+    farmer_says: "You go when I pull the gatepost, A, and either of the others with it.",
+    hint: "Two hitches, one after the other, hold until both have let go.",
+    field: field(3, frees: [[:a, :b], [:a, :c]], holds: [[:a], [:b, :c]], answer: "A B C B' C'"),
+  },
+  Stop {
+    name: "The Twins",
+    farmer_says: "I can send you off by pulling C. The twins must pull A and B together.",
+    hint: "Treat A B as one fat post. To unwind it, go backward: B' A'.",
+    field: field(3, frees: [[:c], [:a, :b]], holds: [[:a], [:b]], answer: "A B C B' A' C'"),
+  },
+  Stop {
+    name: "A Show of Hands",
+    farmer_says: "Three of us farm here, with a post each. Any two can vote you off.",
+    hint: "Wind each post once and unwind it once, so that every two are interlocked.",
+    field: field(
+      3,
+      frees: [[:a, :b], [:a, :c], [:b, :c]],
+      holds: [[:a], [:b], [:c]],
+      answer: "A B C A' B' C'",
+    ),
+  },
+  Stop {
+    name: "Two Households",
+    farmer_says: "A and B are ours, C and D the miller's. It takes a post from each house.",
+    hint: "Tie one hitch that either of A and B slips, and another for C and D.",
+    field: field(
+      4,
+      frees: [[:a, :c], [:a, :d], [:b, :c], [:b, :d]],
+      holds: [[:a, :b], [:c, :d]],
+      answer: "A B A' D C D' C' B'",
+    ),
+  },
+  Stop {
+    name: "Crossed Teams",
+    farmer_says: "The oxen pull A and C, the horses B and D. Either whole team frees you.",
+    hint: "There are two fat posts here, A C and B D, and either will do.",
+    field: field(
+      4,
+      frees: [[:a, :c], [:b, :d]],
+      holds: [[:a, :b], [:a, :d], [:b, :c], [:c, :d]],
+      answer: "A B D' A' C D B' C'",
+    ),
+  },
+  Stop {
+    name: "The Last Post Standing",
+    farmer_says: "Hold while any two posts stand. One alone mustn't keep you.",
+    hint: "What won the show of hands will stretch to four posts.",
+    field: field(
+      4,
+      frees: [[:a, :b, :c], [:a, :b, :d], [:a, :c, :d], [:b, :c, :d]],
+      holds: [[:a, :b], [:a, :c], [:a, :d], [:b, :c], [:b, :d], [:c, :d]],
+      answer: "A B C D A' B' C' D'",
+    ),
+  },
+  Stop {
+    name: "Hair Trigger",
+    farmer_says: "Storm's coming. Any one of the three, and you're away.",
+    hint: "A B A' B' vanishes when A or B is pulled. Treat all of it as one fat post,\n"
+      + "and pair that with C. It takes ten windings.",
+    field: field(3, frees: [[:a], [:b], [:c]], holds: [], answer: "A B A' C A B' A' B C' B'"),
+  },
+  Stop {
+    name: "Harvest Home",
+    farmer_says: "The reapers start at dawn. Whichever post they pull first, you go.",
+    hint: "Make one fat post that A or B slips, and another that C or D slips.\n"
+      + "Either will do. It takes sixteen windings.",
+    field: field(
+      4,
+      frees: [[:a], [:b], [:c], [:d]],
+      holds: [],
+      answer: "A B A' C D C' D' A B' A' B D C D' C' B'",
+    ),
+  },
+]
