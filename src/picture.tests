@@ -1,0 +1,63 @@
+import ./route { Move, PostCount }
+import ./windings { Winding }
+
+test "a loop around one post" {
+  var route = Route.new(1)
+  route.wind(Winding { post: :a, is_clockwise: true })
+  expect draw(route).lines()[1..] == ["    ╭──>──@", "    │ [A]", "  ╘═╧════╛ ship"]
+
+  route.go_home()
+  expect draw(route, pulled: [:a]).lines()[1..]
+    == ["    ╭────>──╮", "    │    .  │", "    │ ╭──<──╯", "  ╘═╧═╧══╛ ship"]
+}
+
+// Follows the rope from the ship as a player's eye would. Returns the windings that it's seen to
+// make, how many posts it passes on either side, and the mark that it ends at.
+fn follow(picture: Str) -> (List<Winding>, Int, Char) {
+  grid = picture.lines().map(line => line.char_list())
+  post_row = grid.find_where(row => row.has('[')) else panic("there's a row of posts")
+  var y = grid.size - 1, seen = List<Winding>(), passes = 0
+  var x = grid[y].find('╧') else return ([], 0, '@')
+  var east = 0, south = -1
+  loop {
+    x += east
+    y += south
+    mark = grid[y][x]
+    if mark is '@' | '╧' { return (seen, passes, mark) }
+    if east != 0 and grid[post_row].get(x) is some(letter) and letter is 'A'..='D' {
+      expect mark == if east > 0 { '>' } else { '<' }
+      passes += 1
+      post = Post.all[Int(letter) - 'A']
+      if y < post_row { seen.push(Winding { post, is_clockwise: east > 0 }) }
+    }
+
+    (to_east, to_south) = match (mark, east, south) {
+      ('│', _, _) | ('─' | '>' | '<', _, 0) => (east, south)
+      ('╭', 0, -1) | ('╰', 0, 1) => (1, 0)
+      ('╮', 0, -1) | ('╯', 0, 1) => (-1, 0)
+      ('╭', -1, 0) | ('╮', 1, 0) => (0, 1)
+      ('╰', -1, 0) | ('╯', 1, 0) => (0, -1)
+      else => panic("the rope is broken")
+    }
+
+    east = to_east
+    south = to_south
+  }
+}
+
+test "the rope in the picture can be followed, and makes the recorded windings" (
+  post_count: PostCount,
+  moves: List<Move>,
+  goes_home: Bool,
+) {
+  var route = Route.new(post_count)
+  for move in moves {
+    route.make(move) catch _ {}
+  }
+
+  if goes_home { route.go_home() }
+
+  passes = route.steps.count(step => step is :east | :west)
+  end: Char = if route.is_home() and route.length() > 0 { '╧' } else { '@' }
+  expect follow(draw(route)) == (route.windings, passes, end)
+}
