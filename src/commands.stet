@@ -2,6 +2,21 @@
 import ./route { Move, Step }
 import ./windings { Post, Winding }
 
+pub type Command = trace(List<Move>) | undo | reset | look | help | quit
+
+// No command's name may be spelled with just the letters of moves, as "new" is.
+pub fn read_command(line: Str) -> Command? {
+  text = plain(line)
+  match text.words().list() {
+    [] | ["look"] => :look
+    ["undo"] => :undo
+    ["reset"] => :reset
+    ["help"] | ["?"] => :help
+    ["quit"] | ["q"] | ["exit"] => :quit
+    else => :trace(try read_moves(text))
+  }
+}
+
 // Reads moves such as "north e e s", "nees" or "A B A' B'".
 pub fn read_moves(text: Str) -> List<Move>? {
   var moves = List<Move>()

@@ -18,4 +18,9 @@ test "moves read back as they're written" (moves: List<Move>, has_spaces: Bool) 
   expect read_moves(words.join(if has_spaces { " " } else { "" })) == moves
 }
 
-test "no text makes the reader panic" (text: Text) { _ = read_moves(text) }
+expect read_command("  UNDO ") == :undo
+expect read_command("") == :look
+expect read_command("a") == :trace([clockwise_a])
+expect read_command("undo it") is none
+
+test "no text makes the reader panic" (text: Text) { _ = read_command(text) }

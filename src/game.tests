@@ -1,0 +1,29 @@
+// Returns the answer to the last of the lines.
+fn play(lines: [Str]) -> Text {
+  var game = Game.new(), reply = ""
+  for line in lines { reply = game.respond(line) }
+  reply
+}
+
+test "each winding is recorded, and those that undo each other cancel" {
+  expect play(["n e", "w e"]).lines().last_items(3)
+    == ["Rope used:    4 of 6 fathoms", "Windings:     A A' A", "Drawn tight:  A"]
+}
+
+test "a field shows the farmer's terms" {
+  expect play(["look"]).lines()[2..4]
+    == ["  Pull nothing: the ship must stay.", "  Pull A: the ship must come free."]
+}
+
+expect play(["e e"]) == "That goes off the east edge of the field. No rope was laid."
+expect play(["B"]) == "This field has no post B. No rope was laid."
+expect play(["A A A"]).starts_with("The rope is too short")
+expect play(["undo"]) == "There's nothing to undo."
+expect play(["xyzzy"]).starts_with("That isn't a move")
+
+test "a refused line leaves the rope as it was" {
+  expect play(["n", each("e e", "A B", "A A A", "e x"), "look"]) == play(["n", "look"])
+}
+
+expect play(["A", "reset", "look"]) == play(["look"])
+expect play(["A", "s w", "undo"]) == play(["A"])
