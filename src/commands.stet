@@ -2,19 +2,30 @@
 import ./route { Move, Step }
 import ./windings { Post, Winding }
 
-pub type Command = trace(List<Move>) | undo | reset | look | help | quit
+pub type Command = trace(List<Move>) | pull(List<Post>) | undo | reset | look | help | quit
 
 // No command's name may be spelled with just the letters of moves, as "new" is.
 pub fn read_command(line: Str) -> Command? {
   text = plain(line)
   match text.words().list() {
     [] | ["look"] => :look
+    ["pull", ..] => :pull(try read_posts(text.words().list()[1..]))
     ["undo"] => :undo
     ["reset"] => :reset
     ["help"] | ["?"] => :help
     ["quit"] | ["q"] | ["exit"] => :quit
     else => :trace(try read_moves(text))
   }
+}
+
+// Reads posts such as "c a", "ac" or "a and c". Returns each once, from west to east.
+fn read_posts(words: [Str]) -> List<Post>? {
+  var named = List<Post>()
+  for word in words.filter(word => word != "and" and word != "nothing") {
+    for letter in word.chars { named.push_unique(try Post.from_name("{letter}")) }
+  }
+
+  Post.all.filter(post => named.has(post))
 }
 
 // Reads moves such as "north e e s", "nees" or "A B A' B'".

@@ -22,5 +22,8 @@ expect read_command("  UNDO ") == :undo
 expect read_command("") == :look
 expect read_command("a") == :trace([clockwise_a])
 expect read_command("undo it") is none
+expect read_command("pull C, A and ca") == :pull([:a, :c])
+expect read_command("pull nothing") == :pull([])
+expect read_command("pull A'") is none
 
 test "no text makes the reader panic" (text: Text) { _ = read_command(text) }

@@ -19,6 +19,13 @@ fn Game.obey(edit self, command: Command) -> Text {
 
   match command {
     :trace(moves) => @attempt.lay(moves)
+    :pull(posts) => {
+      if posts.first_where(post => not @attempt.route.has_post(post)) is some(missing) {
+        fail MoveError.no_such_post(missing)
+      }
+
+      return view.pull(@attempt.route, posts)
+    }
     :undo => @attempt.undo()
     :reset => @attempt.reset()
     :look => return view.scene(@stop, @attempt)
@@ -38,7 +45,7 @@ pub fn Game.respond(edit self, line: Str) -> Text {
     match refusal {
       MoveError(:off_the_field(step)) =>
         "That goes off the {step} edge of the field. No rope was laid."
-      MoveError(:no_such_post(post)) => "This field has no post {post.letter}. No rope was laid."
+      MoveError(:no_such_post(post)) => "This field has no post {post.letter}."
       RopeError(:runs_out) => "The rope is too short for that, so none was laid. Try undo or reset."
       RopeError(:nothing_to_undo) => "There's nothing to undo."
     }

@@ -16,7 +16,7 @@ test "a field shows the farmer's terms" {
 }
 
 expect play(["e e"]) == "That goes off the east edge of the field. No rope was laid."
-expect play(["B"]) == "This field has no post B. No rope was laid."
+expect play(["B"]) == "This field has no post B."
 expect play(["A A A"]).starts_with("The rope is too short")
 expect play(["undo"]) == "There's nothing to undo."
 expect play(["xyzzy"]).starts_with("That isn't a move")
@@ -27,3 +27,6 @@ test "a refused line leaves the rope as it was" {
 
 expect play(["A", "reset", "look"]) == play(["look"])
 expect play(["A", "s w", "undo"]) == play(["A"])
+
+expect play(["pull A B"]) == "This field has no post B."
+expect play(["A", "pull A", "look"]) == play(["A", "look"])

@@ -2,8 +2,9 @@
 import ./attempt { Attempt }
 import ./field { Term }
 import ./picture
+import ./route { Route, loop_through }
 import ./voyage { stops }
-import ./windings { Post, cancel, labels }
+import ./windings { Post, Winding, cancel, comes_free, find_pair, labels, without }
 
 pub const welcome = """
   ANCHOR IN THE WHEAT
@@ -16,6 +17,7 @@ pub const welcome = """
 pub const help = """
   n s e w    carry the anchor (@) along either side of the posts, a fathom a step
   A  A'      go the shortest way to wind post A clockwise, or counterclockwise
+  pull A C   see what would happen if those posts were pulled
   undo       take back a line, or use reset to take back the whole rope
   look       show the terms and the field again
   help       show this list, or use quit to leave
@@ -51,5 +53,37 @@ pub fn scene(stop: Int, attempt: Attempt) -> Text {
     {attempt.field.terms.map(term => "  {term_text(term)}").join("\n")}
 
     {progress(attempt)}
+    """
+}
+
+// Returns a line for each pair that cancels, with that pair in brackets, and one for what's left.
+fn cancellations(windings: [Winding]) -> List<Text> {
+  var left = copy windings, lines = List<Text>()
+  while find_pair(left) is some(at) {
+    var words = left.map(winding => winding.label())
+    words[at] = "({words[at]}"
+    words[at + 1] += ")"
+    lines.push(words.join(" "))
+    left.remove_range(at, at + 2)
+  }
+
+  lines + [labels(left)]
+}
+
+// The posts are pulled as if the anchor had been brought home, which makes no more windings.
+pub fn pull(route: Route, pulled: [Post]) -> Text {
+  remaining = without(route.windings, pulled)
+  outcome = if comes_free(route.windings, pulled) {
+    "The rope whispers away through the wheat. The ship comes free."
+  } else {
+    "The rope snaps taut. The ship stays."
+  }
+
+  """
+    Suppose that you tie off, and the farmer pulls {post_names(pulled)}.
+    Windings:     {labels(route.windings)}
+    That leaves:  {cancellations(remaining).join("\n         to:  ")}
+    {picture.draw(loop_through(route.post_count, cancel(remaining)), pulled)}
+    {outcome}
     """
 }

@@ -33,6 +33,15 @@ pub fn cancel(windings: [Winding]) -> List<Winding> {
   left
 }
 
+// Returns where the first two neighbors that cancel begin.
+pub fn find_pair(windings: [Winding]) -> Int? {
+  for at in 1..windings.size {
+    if windings[at].undoes(windings[at - 1]) { return at - 1 }
+  }
+
+  none
+}
+
 pub fn without(windings: [Winding], pulled: [Post]) -> List<Winding> {
   claim result == standing(windings, pulled)
 
