@@ -1,8 +1,11 @@
 // The player's route so far in one field.
-import ./field { Field }
+import ./field { Field, wins }
 import ./route { Move, MoveError, Route }
 
 pub type RopeError = runs_out | nothing_to_undo
+
+// Each holds the whole loop, back to the ship.
+pub type Verdict = won(Route) | terms_broken(Route) | too_long(Route)
 
 pub type Attempt { pub readonly field: Field, pub readonly route: Route, earlier: List<Route> = [] }
   claim fits(@route, @field)
@@ -38,4 +41,25 @@ pub fn Attempt.undo(edit self) {
   claim if fails { self == old self }
 
   @route = @earlier.pop() else fail RopeError.nothing_to_undo
+}
+
+// Judges the route as it is once the anchor is carried home. The attempt goes on from where it was.
+pub fn Attempt.moor(self) -> Verdict {
+  claim match result {
+    :won(route) => @is_finished_by(route) and wins(route, @field.terms, @field.rope)
+    :terms_broken(route) | :too_long(route) =>
+      @is_finished_by(route) and not wins(route, @field.terms, @field.rope)
+  }
+
+  var route = @route
+  route.go_home()
+  if @field.is_won_by(route) { return :won(route) }
+  if route.length() > @field.rope { :too_long(route) } else { :terms_broken(route) }
+}
+
+// The route is the player's own, followed by the shortest way home that makes no winding.
+spec fn Attempt.is_finished_by(self, route: Route) -> Bool {
+  route.is_home()
+    and route.windings == @route.windings
+    and route.length() == @route.length() + @route.fathoms_from_home()
 }

@@ -2,7 +2,7 @@
 import ./route { Move, Step }
 import ./windings { Post, Winding }
 
-pub type Command = trace(List<Move>) | pull(List<Post>) | undo | reset | look | help | quit
+pub type Command = trace(List<Move>) | pull(List<Post>) | moor | undo | reset | look | help | quit
 
 // No command's name may be spelled with just the letters of moves, as "new" is.
 pub fn read_command(line: Str) -> Command? {
@@ -10,6 +10,7 @@ pub fn read_command(line: Str) -> Command? {
   match text.words().list() {
     [] | ["look"] => :look
     ["pull", ..] => :pull(try read_posts(text.words().list()[1..]))
+    ["moor"] => :moor
     ["undo"] => :undo
     ["reset"] => :reset
     ["help"] | ["?"] => :help

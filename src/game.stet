@@ -26,6 +26,7 @@ fn Game.obey(edit self, command: Command) -> Text {
 
       return view.pull(@attempt.route, posts)
     }
+    :moor => return view.verdict(@attempt.field, @attempt.moor())
     :undo => @attempt.undo()
     :reset => @attempt.reset()
     :look => return view.scene(@stop, @attempt)

@@ -6,8 +6,11 @@ fn play(lines: [Str]) -> Text {
 }
 
 test "each winding is recorded, and those that undo each other cancel" {
-  expect play(["n e", "w e"]).lines().last_items(3)
-    == ["Rope used:    4 of 6 fathoms", "Windings:     A A' A", "Drawn tight:  A"]
+  expect play(["n e", "w e"]).lines().last_items(3) == [
+    "Rope used:    4 of 6 fathoms, with 2 more to get home",
+    "Windings:     A A' A",
+    "Drawn tight:  A",
+  ]
 }
 
 test "a field shows the farmer's terms" {
@@ -30,3 +33,16 @@ expect play(["A", "s w", "undo"]) == play(["A"])
 
 expect play(["pull A B"]) == "This field has no post B."
 expect play(["A", "pull A", "look"]) == play(["A", "look"])
+
+expect play(["n e s w", "moor"]).ends_with("MOORED, with 4 fathoms. The bosun can do no better.")
+expect play(["ew A", "moor"]).ends_with("MOORED, with 6 fathoms. The bosun can do it in 4.")
+expect play(["A A", "moor"]).starts_with("The rope is 2 fathoms too short to reach the ship.")
+
+test "a route that's turned down shows the broken terms, and can be carried on" {
+  expect play(["A A'", "moor"]).lines().last_items(3) == [
+    "  BROKEN Pull nothing: the ship must stay.  Leaves nothing",
+    "  met    Pull A: the ship must come free.   Leaves nothing",
+    "The farmer says no. You carry the anchor back out, to go on, undo or reset.",
+  ]
+  expect play(["A A'", "moor", "look"]) == play(["A A'", "look"])
+}

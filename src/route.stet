@@ -55,6 +55,10 @@ pub fn Route.length(self) -> Int { @steps.size }
 
 pub fn Route.is_home(self) -> Bool { @gap == 0 and not @is_north }
 
+pub fn Route.fathoms_from_home(self) -> Int {
+  @gap + if @is_north { 1 } else { 0 }
+}
+
 pub fn Route.has_post(self, post: Post) -> Bool { Int(post) < @post_count }
 
 fn Route.can_step(self, step: Step) -> Bool {
@@ -94,6 +98,7 @@ fn Route.walk_south_side_to(edit self, gap: Int) {
   require 0 <= gap <= @post_count
   claim @gap == gap and not @is_north
   claim @windings == old @windings and @post_count == old @post_count
+  claim @length() == old @length() + (gap - old @gap).abs() + if old @is_north { 1 } else { 0 }
 
   if @is_north { @step(:south) }
   while @gap != gap {
@@ -116,6 +121,7 @@ pub fn Route.wind(edit self, winding: Winding) {
 
 pub fn Route.go_home(edit self) {
   claim @is_home() and @windings == old @windings
+  claim @length() == old @length() + old @fathoms_from_home()
 
   @walk_south_side_to(0)
 }

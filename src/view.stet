@@ -1,6 +1,6 @@
 // The text that the player sees.
-import ./attempt { Attempt }
-import ./field { Term }
+import ./attempt { Attempt, Verdict }
+import ./field { Field, Term }
 import ./picture
 import ./route { Route, loop_through }
 import ./voyage { stops }
@@ -18,6 +18,7 @@ pub const help = """
   n s e w    carry the anchor (@) along either side of the posts, a fathom a step
   A  A'      go the shortest way to wind post A clockwise, or counterclockwise
   pull A C   see what would happen if those posts were pulled
+  moor       carry the anchor home, tie off, and let the farmer judge
   undo       take back a line, or use reset to take back the whole rope
   look       show the terms and the field again
   help       show this list, or use quit to leave
@@ -38,11 +39,18 @@ fn term_text(term: Term) -> Text {
 }
 
 pub fn progress(attempt: Attempt) -> Text {
+  route = attempt.route
+  way_home = if route.is_home() {
+    ""
+  } else {
+    ", with {route.fathoms_from_home()} more to get home"
+  }
+
   """
-    {picture.draw(attempt.route)}
-    Rope used:    {attempt.route.length()} of {attempt.field.rope} fathoms
-    Windings:     {labels(attempt.route.windings)}
-    Drawn tight:  {labels(cancel(attempt.route.windings))}
+    {picture.draw(route)}
+    Rope used:    {route.length()} of {attempt.field.rope} fathoms{way_home}
+    Windings:     {labels(route.windings)}
+    Drawn tight:  {labels(cancel(route.windings))}
     """
 }
 
@@ -86,4 +94,41 @@ pub fn pull(route: Route, pulled: [Post]) -> Text {
     {picture.draw(loop_through(route.post_count, cancel(remaining)), pulled)}
     {outcome}
     """
+}
+
+fn inspection(field: Field, route: Route) -> Text {
+  width = field.terms.map(term => term_text(term).size).max() else 0
+  lines = field.terms.map(term => {
+    mark = if term.is_met_by(route) { "met   " } else { "BROKEN" }
+    left = cancel(without(route.windings, term.pulled))
+    "  {mark} {term_text(term).pad_end(width)}  Leaves {labels(left)}"
+  })
+
+  "{picture.draw(route)}\nThe farmer tries each term.\n{lines.join("\n")}"
+}
+
+fn praise(length: Int, known_length: Int) -> Text {
+  if length < known_length { return "That beats the bosun's {known_length}!" }
+  if length == known_length {
+    "The bosun can do no better."
+  } else {
+    "The bosun can do it in {known_length}."
+  }
+}
+
+pub fn verdict(field: Field, judged: Verdict) -> Text {
+  match judged {
+    :won(route) => """
+      {inspection(field, route)}
+      MOORED, with {route.length()} fathoms. {praise(route.length(), field.answer.length())}
+      """
+    :terms_broken(route) => """
+      {inspection(field, route)}
+      The farmer says no. You carry the anchor back out, to go on, undo or reset.
+      """
+    :too_long(route) => {
+      lacking = (route.length() - field.rope).with_noun("fathom", "fathoms")
+      "The rope is {lacking} too short to reach the ship. Try undo or reset."
+    }
+  }
 }
