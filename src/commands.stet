@@ -2,7 +2,18 @@
 import ./route { Move, Step }
 import ./windings { Post, Winding }
 
-pub type Command = trace(List<Move>) | pull(List<Post>) | moor | undo | reset | look | help | quit
+pub type Command =
+  | trace(List<Move>)
+  | pull(List<Post>)
+  | moor
+  | next
+  | fields
+  | field(Int)
+  | undo
+  | reset
+  | look
+  | help
+  | quit
 
 // No command's name may be spelled with just the letters of moves, as "new" is.
 pub fn read_command(line: Str) -> Command? {
@@ -11,6 +22,9 @@ pub fn read_command(line: Str) -> Command? {
     [] | ["look"] => :look
     ["pull", ..] => :pull(try read_posts(text.words().list()[1..]))
     ["moor"] => :moor
+    ["next"] => :next
+    ["fields"] | ["field"] => :fields
+    ["field", number] => :field(try number.to_int())
     ["undo"] => :undo
     ["reset"] => :reset
     ["help"] | ["?"] => :help

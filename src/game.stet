@@ -1,17 +1,62 @@
 // The state of a game, and its answer to each command.
 import ./attempt { Attempt, RopeError }
 import ./commands { Command, read_command }
-import ./route { MoveError }
+import ./field { wins }
+import ./route { MoveError, Route }
 import ./view
 import ./voyage { stops }
 
-pub type Game { stop: Int, attempt: Attempt, pub readonly is_over: Bool = false }
-  claim 0 <= @stop < stops.size and @attempt.field == stops[@stop].field
+type NoSuchField {}
 
-pub fn Game.new() -> Game { Game { stop: 0, attempt: Attempt.new(stops[0].field) } }
+pub type Game {
+  stop: Int,
+  attempt: Attempt,
+  moorings: List<Route?>,  // the player's shortest win in each field
+  pub readonly is_over: Bool = false,
+}
+  claim 0 <= @stop < stops.size and @attempt.field == stops[@stop].field
+  claim @moorings.size == stops.size
+  claim every at, mooring in @moorings {
+    if mooring is some(route) { wins(route, stops[at].field.terms, stops[at].field.rope) }
+  }
+
+pub fn Game.new() -> Game {
+  Game { stop: 0, attempt: Attempt.new(stops[0].field), moorings: List.filled(stops.size, none) }
+}
 
 pub fn Game.opening(self) -> Text {
   "{view.welcome}\n\n{view.help}\n\n{view.scene(@stop, @attempt)}"
+}
+
+// Returns the first field after this one that hasn't been won, going round to the start.
+fn Game.next_stop(self) -> Int? {
+  for ahead in 1..=stops.size {
+    stop = (@stop + ahead) % stops.size
+    if @moorings[stop] is none { return stop }
+  }
+
+  none
+}
+
+fn Game.sail_to(edit self, stop: Int) -> Text {
+  require 0 <= stop < stops.size
+
+  if stop != @stop {
+    self = Game { ..self, stop, attempt: Attempt.new(stops[stop].field) }
+  }
+
+  view.scene(@stop, @attempt)
+}
+
+fn Game.moor(edit self) -> Text {
+  claim if (old @attempt).moor() is :won(_) { @moorings[@stop] is not none }
+
+  verdict = @attempt.moor()
+  report = view.verdict(@attempt.field, verdict)
+  :won(route) = verdict else return report
+  is_beaten = @moorings[@stop] is some(best) and best.length() <= route.length()
+  if not is_beaten { @moorings[@stop] = route }
+  "{report}\n{if @next_stop() is none { view.voyage_complete } else { "Type next to sail on." }}"
 }
 
 fn Game.obey(edit self, command: Command) -> Text {
@@ -26,7 +71,16 @@ fn Game.obey(edit self, command: Command) -> Text {
 
       return view.pull(@attempt.route, posts)
     }
-    :moor => return view.verdict(@attempt.field, @attempt.moor())
+    :moor => return @moor()
+    :next => {
+      stop = @next_stop() else return "{view.logbook(@moorings)}\n{view.voyage_complete}"
+      return @sail_to(stop)
+    }
+    :fields => return view.logbook(@moorings)
+    :field(number) => {
+      if not (1 <= number <= stops.size) { fail NoSuchField {} }
+      return @sail_to(number - 1)
+    }
     :undo => @attempt.undo()
     :reset => @attempt.reset()
     :look => return view.scene(@stop, @attempt)
@@ -49,6 +103,7 @@ pub fn Game.respond(edit self, line: Str) -> Text {
       MoveError(:no_such_post(post)) => "This field has no post {post.letter}."
       RopeError(:runs_out) => "The rope is too short for that, so none was laid. Try undo or reset."
       RopeError(:nothing_to_undo) => "There's nothing to undo."
+      NoSuchField(_) => "The fields are numbered from 1 to {stops.size}."
     }
   }
 }

@@ -1,3 +1,5 @@
+import ./windings { labels }
+
 // Returns the answer to the last of the lines.
 fn play(lines: [Str]) -> Text {
   var game = Game.new(), reply = ""
@@ -34,8 +36,8 @@ expect play(["A", "s w", "undo"]) == play(["A"])
 expect play(["pull A B"]) == "This field has no post B."
 expect play(["A", "pull A", "look"]) == play(["A", "look"])
 
-expect play(["n e s w", "moor"]).ends_with("MOORED, with 4 fathoms. The bosun can do no better.")
-expect play(["ew A", "moor"]).ends_with("MOORED, with 6 fathoms. The bosun can do it in 4.")
+expect play(["n e s w", "moor"]).contains("MOORED, with 4 fathoms. The bosun can do no better.")
+expect play(["ew A", "moor"]).contains("MOORED, with 6 fathoms. The bosun can do it in 4.")
 expect play(["A A", "moor"]).starts_with("The rope is 2 fathoms too short to reach the ship.")
 
 test "a route that's turned down shows the broken terms, and can be carried on" {
@@ -45,4 +47,41 @@ test "a route that's turned down shows the broken terms, and can be carried on" 
     "The farmer says no. You carry the anchor back out, to go on, undo or reset.",
   ]
   expect play(["A A'", "moor", "look"]) == play(["A A'", "look"])
+}
+
+expect play(["A", "moor"]).ends_with("\nType next to sail on.")
+expect play(["field 12", "next"]).starts_with("Field 1 of 12")
+expect play(["A", "moor", "field 12", "next"]).starts_with("Field 2 of 12")
+expect play(["A", "field 1"]) == play(["A", "look"])
+expect play(["A", "next", "undo"]) == "There's nothing to undo."
+
+test "a field's number is checked" {
+  expect play(["field {each(0, 13, Int.min_value())}"]) == "The fields are numbered from 1 to 12."
+}
+
+test "the logbook keeps the shortest win, and no loss" {
+  lines = ["ew A", "moor", "reset", "A", "moor", "reset", "ew A", "moor", "next", "moor", "fields"]
+  expect play(lines).lines()[..2]
+    == ["  1  The Lone Post           moored with 4 fathoms (the bosun: 4)", "  2  Belt and Braces"]
+}
+
+test "the known answers win the whole voyage" {
+  var game = Game.new()
+  for at, stop in stops {
+    _ = game.respond(labels(stop.field.answer.windings))
+    reply = game.respond("moor")
+    expect reply.contains("MOORED")
+    expect reply.ends_with(view.voyage_complete) == (at == stops.size - 1)
+    _ = game.respond("next")
+  }
+}
+
+type FieldIndex = Int where 0 <= it < 12
+
+test "no commands make the game panic" (stop: FieldIndex, commands: List<Command>) {
+  var game = Game.new()
+  _ = game.sail_to(stop)
+  for command in commands {
+    _ = game.obey(command) catch _ { continue }
+  }
 }

@@ -21,6 +21,7 @@ pub const help = """
   moor       carry the anchor home, tie off, and let the farmer judge
   undo       take back a line, or use reset to take back the whole rope
   look       show the terms and the field again
+  fields     list the fields. To sail, use next, or a number as in field 3
   help       show this list, or use quit to leave
 
   A line can hold many moves, such as "n e s" or "A B'". Passing north of a post
@@ -132,3 +133,21 @@ pub fn verdict(field: Field, judged: Verdict) -> Text {
     }
   }
 }
+
+pub fn logbook(moorings: [Route?]) -> Text {
+  var lines = List<Text>()
+  for at, stop in stops {
+    note = if moorings[at] is some(route) {
+      "moored with {route.length()} fathoms (the bosun: {stop.field.answer.length()})"
+    } else {
+      ""
+    }
+
+    lines.push("{"{at + 1}".pad_start(3)}  {stop.name.pad_end(24)}{note}".trim_end())
+  }
+
+  lines.join("\n")
+}
+
+pub const voyage_complete =
+  "You've moored in every field, and not one farmer is cross. Well sailed!"
