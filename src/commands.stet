@@ -6,6 +6,8 @@ pub type Command =
   | trace(List<Move>)
   | pull(List<Post>)
   | moor
+  | hint
+  | answer
   | next
   | fields
   | field(Int)
@@ -25,6 +27,8 @@ pub fn read_command(line: Str) -> Command? {
     ["next"] => :next
     ["fields"] | ["field"] => :fields
     ["field", number] => :field(try number.to_int())
+    ["hint"] => :hint
+    ["answer"] => :answer
     ["undo"] => :undo
     ["reset"] => :reset
     ["help"] | ["?"] => :help

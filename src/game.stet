@@ -72,6 +72,8 @@ fn Game.obey(edit self, command: Command) -> Text {
       return view.pull(@attempt.route, posts)
     }
     :moor => return @moor()
+    :hint => return stops[@stop].hint
+    :answer => return view.answer(@attempt.field)
     :next => {
       stop = @next_stop() else return "{view.logbook(@moorings)}\n{view.voyage_complete}"
       return @sail_to(stop)

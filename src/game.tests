@@ -1,5 +1,3 @@
-import ./windings { labels }
-
 // Returns the answer to the last of the lines.
 fn play(lines: [Str]) -> Text {
   var game = Game.new(), reply = ""
@@ -50,6 +48,7 @@ test "a route that's turned down shows the broken terms, and can be carried on" 
 }
 
 expect play(["A", "moor"]).ends_with("\nType next to sail on.")
+expect play(["next", "hint"]).starts_with("Each post needs a winding")
 expect play(["field 12", "next"]).starts_with("Field 1 of 12")
 expect play(["A", "moor", "field 12", "next"]).starts_with("Field 2 of 12")
 expect play(["A", "field 1"]) == play(["A", "look"])
@@ -65,10 +64,11 @@ test "the logbook keeps the shortest win, and no loss" {
     == ["  1  The Lone Post           moored with 4 fathoms (the bosun: 4)", "  2  Belt and Braces"]
 }
 
-test "the known answers win the whole voyage" {
+test "the answers that the game shows win the whole voyage" {
   var game = Game.new()
-  for at, stop in stops {
-    _ = game.respond(labels(stop.field.answer.windings))
+  for at in 0..stops.size {
+    shown = game.respond("answer")
+    _ = game.respond(shown.lines().last() else panic("the answer is on the last line"))
     reply = game.respond("moor")
     expect reply.contains("MOORED")
     expect reply.ends_with(view.voyage_complete) == (at == stops.size - 1)
@@ -84,4 +84,15 @@ test "no commands make the game panic" (stop: FieldIndex, commands: List<Command
   for command in commands {
     _ = game.obey(command) catch _ { continue }
   }
+}
+
+test "the plain route that a hint leads to fits the rope too" {
+  (number, moves) = each(
+    (8, "A B A' B' C D C' D'"),
+    (9, "A C B D C' A' D' B'"),
+    (11, "A B A' B' C B A B' A' C'"),
+    (12, "A B A' B' C D C' D' B A B' A' D C D' C'"),
+  )
+
+  expect play(["field {number}", moves, "moor"]).contains("MOORED")
 }

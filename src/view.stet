@@ -21,6 +21,7 @@ pub const help = """
   moor       carry the anchor home, tie off, and let the farmer judge
   undo       take back a line, or use reset to take back the whole rope
   look       show the terms and the field again
+  hint       ask the bosun for advice, or use answer to see a winning route
   fields     list the fields. To sail, use next, or a number as in field 3
   help       show this list, or use quit to leave
 
@@ -151,3 +152,11 @@ pub fn logbook(moorings: [Route?]) -> Text {
 
 pub const voyage_complete =
   "You've moored in every field, and not one farmer is cross. Well sailed!"
+
+pub fn answer(field: Field) -> Text {
+  """
+    {picture.draw(field.answer)}
+    The bosun's route takes {field.answer.length()} fathoms. From the ship, wind:
+    {labels(field.answer.windings)}
+    """
+}
