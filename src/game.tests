@@ -42,7 +42,7 @@ test "a route that's turned down shows the broken terms, and can be carried on" 
   expect play(["A A'", "moor"]).lines().last_items(3) == [
     "  BROKEN Pull nothing: the ship must stay.  Leaves nothing",
     "  met    Pull A: the ship must come free.   Leaves nothing",
-    "The farmer says no. You carry the anchor back out, to go on, undo or reset.",
+    "The farmer says no. The rope is as you left it: go on, undo or reset.",
   ]
   expect play(["A A'", "moor", "look"]) == play(["A A'", "look"])
 }

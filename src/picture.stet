@@ -3,7 +3,7 @@
 // The route is cut into runs, which go east or west along one side of the posts. A bend joins each
 // run to the next, and there's one more at each end of the rope. No two bends share a column, and
 // runs share a row only where they don't touch, so the rope can always be followed by eye.
-import ./route { Route }
+import ./route { PostCount, Route }
 import ./windings { Post }
 
 // A run has no length where the rope goes straight back through the gap that it came by.
@@ -47,8 +47,8 @@ fn choose_columns(runs: [Run], post_count: Int) -> Columns {
   gaps = List.filled_by(runs.size + 1, bend => if bend == 0 { 0 } else { runs[bend - 1].to })
   order = List.filled_by(gaps.size, bend => bend).sorted_by(bend => place_in_gap(runs, bend))
 
-  // A tangled rope is packed closer, to keep the picture narrow.
-  spacing = if gaps.size <= 24 { 2 } else { 1 }
+  // A tangled rope is packed closer, since a picture wider than the terminal is unreadable.
+  spacing = if gaps.size <= 27 { 2 } else { 1 }
   var bends = List.filled(gaps.size, 0), posts = List<Int>(), column = 4
   for gap in 0..=post_count {
     gap_start = column
@@ -156,4 +156,11 @@ pub fn draw(route: Route, pulled: [Post] = []) -> Text {
 
   lines = [" {wheat(columns.width)}"] + canvas.cells.map(row => row.map(mark => "{mark}").join(""))
   lines.map(line => line.trim_end()).join("\n")
+}
+
+// Draws the ship on her way, with the rope trailing over the field.
+pub fn draw_adrift(post_count: PostCount, pulled: [Post]) -> Text {
+  ground = draw(Route.new(post_count), pulled)
+  sky = ["          ~ ~ ╘═╤════╛ ship", "        @───────╯"]
+  "{sky.join("\n")}\n{ground.lines()[..2].join("\n")}"
 }

@@ -1,4 +1,4 @@
-import ./route { Move, PostCount }
+import ./route { Move }
 import ./windings { Winding }
 
 test "a loop around one post" {
@@ -9,6 +9,10 @@ test "a loop around one post" {
   route.go_home()
   expect draw(route, pulled: [:a]).lines()[1..]
     == ["    ╭────>──╮", "    │    .  │", "    │ ╭──<──╯", "  ╘═╧═╧══╛ ship"]
+}
+
+test "a ship that's adrift leaves just the posts behind" {
+  expect draw_adrift(2, [:a]).lines().last() == "       .    [B]"
 }
 
 // Follows the rope from the ship as a player's eye would. Returns the windings that it's seen to

@@ -15,7 +15,7 @@ pub const welcome = """
   """
 
 pub const help = """
-  n s e w    carry the anchor (@) along either side of the posts, a fathom a step
+  n s e w    carry the anchor (@) a fathom, along either side of the posts
   A  A'      go the shortest way to wind post A clockwise, or counterclockwise
   pull A C   see what would happen if those posts were pulled
   moor       carry the anchor home, tie off, and let the farmer judge
@@ -37,7 +37,8 @@ fn post_names(posts: [Post]) -> Text {
 }
 
 fn term_text(term: Term) -> Text {
-  "Pull {post_names(term.pulled)}: the ship must {if term.must_come_free { "come free" } else { "stay" }}."
+  outcome = if term.must_come_free { "come free" } else { "stay" }
+  "Pull {post_names(term.pulled)}: the ship must {outcome}."
 }
 
 pub fn progress(attempt: Attempt) -> Text {
@@ -84,16 +85,17 @@ fn cancellations(windings: [Winding]) -> List<Text> {
 pub fn pull(route: Route, pulled: [Post]) -> Text {
   remaining = without(route.windings, pulled)
   outcome = if comes_free(route.windings, pulled) {
-    "The rope whispers away through the wheat. The ship comes free."
+    "{picture.draw_adrift(route.post_count, pulled)}\n"
+      + "The rope whispers away through the wheat. The ship comes free."
   } else {
-    "The rope snaps taut. The ship stays."
+    "{picture.draw(loop_through(route.post_count, cancel(remaining)), pulled)}\n"
+      + "The rope snaps taut. The ship stays."
   }
 
   """
     Suppose that you tie off, and the farmer pulls {post_names(pulled)}.
     Windings:     {labels(route.windings)}
     That leaves:  {cancellations(remaining).join("\n         to:  ")}
-    {picture.draw(loop_through(route.post_count, cancel(remaining)), pulled)}
     {outcome}
     """
 }
@@ -126,7 +128,7 @@ pub fn verdict(field: Field, judged: Verdict) -> Text {
       """
     :terms_broken(route) => """
       {inspection(field, route)}
-      The farmer says no. You carry the anchor back out, to go on, undo or reset.
+      The farmer says no. The rope is as you left it: go on, undo or reset.
       """
     :too_long(route) => {
       lacking = (route.length() - field.rope).with_noun("fathom", "fathoms")

@@ -6,8 +6,16 @@ expect_text() {
   grep -qF -- "$1" out || { echo "expected '$1', but got: $(tail -n 30 out)"; exit 1; }
 }
 
-printf 'n e s w\n' | "$PROGRAM" > out
-expect_text 'Drawn tight:  A'
+printf '%s\n' 'field 3' "A B A' B'" 'pull A' moor | "$PROGRAM" > out
+expect_text 'The ship comes free.'
+expect_text 'MOORED, with 14 fathoms.'
+
+# These make the widest picture and the tallest, with all of the longest rope.
+for pair in ns ew; do
+  { echo 'field 12'; yes $pair | head -n 41 | tr -d '\n'; printf '\npull\nmoor\n'; } | "$PROGRAM" > out
+  expect_text '82 of 82 fathoms'
+  expect_text 'The farmer says no.'
+done
 
 # The game goes on after bytes that aren't text, and after a route of ten million steps.
 { printf '\377\000\n'; yes ns | head -n 5000000 | tr -d '\n'; printf '\nA\n'; } | "$PROGRAM" > out
