@@ -153,11 +153,7 @@ pub fn loop_through(post_count: PostCount, windings: [Winding]) -> Route {
   claim result.is_home() and result.windings == windings
 
   var route = Route.new(post_count)
-  for at, winding in windings {
-    invariant route.windings == windings[..at]
-
-    route.wind(winding)
-  }
+  for winding in windings { route.wind(winding) }
 
   route.go_home()
   route

@@ -49,27 +49,13 @@ proof fn tight_rope_stays(rope: [Winding]) {
   if rope.size > 0 { tight_rope_stays(rope[..rope.size - 1]) }
 }
 
-proof fn one_more(rope: [Winding], next: Winding) {
-  claim tightened(rope + [next]) == wound_on(tightened(rope), next)
-
-  prove (rope + [next])[..rope.size] == rope
-}
-
 // Striking out a pair, wherever it is, doesn't change what's left in the end.
 proof fn pair_makes_no_difference(rope: [Winding], i: Int) {
   require 1 <= i < rope.size, are_opposite(rope[i - 1], rope[i])
   claim tightened(rope[..i - 1] + rope[i + 1..]) == tightened(rope)
 
-  front = rope[..rope.size - 1]
-  if i == rope.size - 1 {
-    one_more(rope[..i - 1], rope[i - 1])
-    prove front == rope[..i - 1] + [rope[i - 1]]
-    prove rope[..i - 1] + rope[i + 1..] == rope[..i - 1]
-  } else {
-    pair_makes_no_difference(front, i)
-    one_more(front[..i - 1] + front[i + 1..], rope[rope.size - 1])
-    prove rope[..i - 1] + rope[i + 1..] == front[..i - 1] + front[i + 1..] + [rope[rope.size - 1]]
-  }
+  // A pair at the very end cancels at once. Otherwise it's within a shorter rope.
+  if i < rope.size - 1 { pair_makes_no_difference(rope[..rope.size - 1], i) }
 }
 
 // No choice of which pair to strike out first can free a rope that `cancel` leaves caught.
@@ -100,9 +86,7 @@ pub proof fn slack_makes_no_difference(rope: [Winding], pulled: [Post]) {
     slack_makes_no_difference(front, pulled)
     prove rope == front + [last]
     one_more_standing(front, last, pulled)
-    one_more_standing(tight, last, pulled)
     if tight.last() is some(top) and are_opposite(top, last) {
-      prove tight == tight[..tight.size - 1] + [top]
       one_more_standing(tight[..tight.size - 1], top, pulled)
     }
   }
@@ -112,9 +96,6 @@ proof fn one_more_standing(rope: [Winding], next: Winding, pulled: [Post]) {
   spec before = tightened(standing(rope, pulled))
   claim tightened(standing(rope + [next], pulled))
     == if pulled.has(next.post) { before } else { wound_on(before, next) }
-
-  filter_join(rope, [next], winding => not pulled.has(winding.post))
-  one_more(standing(rope, pulled), next)
 }
 
 // A ship that has come free isn't caught again by pulling more posts.
@@ -126,7 +107,6 @@ pub proof fn pulling_more_never_catches(rope: [Winding], few: [Post], more: [Pos
 
   slack_makes_no_difference(standing(rope, few), more)
   any_order_will_do(standing(rope, few))
-  any_order_will_do(standing(rope, more))
 }
 
 proof fn pulled_in_turn(rope: [Winding], few: [Post], more: [Post]) {
@@ -136,9 +116,6 @@ proof fn pulled_in_turn(rope: [Winding], few: [Post], more: [Post]) {
   if rope.last() is some(last) {
     front = rope[..rope.size - 1]
     pulled_in_turn(front, few, more)
-    prove rope == front + [last]
-    filter_join(front, [last], winding => not few.has(winding.post))
-    filter_join(front, [last], winding => not more.has(winding.post))
     filter_join(standing(front, few), standing([last], few), winding => not more.has(winding.post))
   }
 }

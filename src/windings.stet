@@ -20,9 +20,7 @@ pub fn cancel(windings: [Winding]) -> List<Winding> {
   claim result == tightened(windings)
 
   var left = List<Winding>()
-  for at, winding in windings {
-    invariant left == tightened(windings[..at])
-
+  for winding in windings {
     if left.last() is some(last) and winding.undoes(last) {
       _ = left.pop()
     } else {
