@@ -6,6 +6,8 @@
 //     gap          0   1   2   3
 //
 // The ship is at gap 0 on the south side, so only passing north of a post puts rope behind it.
+part route_proofs
+
 import ./windings { Post, Winding }
 
 pub type PostCount = Int where 1 <= it <= 4
@@ -27,6 +29,7 @@ pub type Route {
   claim @gap == fathoms_east(@steps)
   claim fathoms_north(@steps) == if @is_north { 1 } else { 0 }
   claim @windings == windings_made(@steps)
+  claim stays_in_field(@steps, @post_count)
 
 pub spec fn fathoms_east(steps: [Step]) -> Int {
   steps.count(step => step == :east) - steps.count(step => step == :west)
@@ -48,7 +51,11 @@ pub spec fn windings_made(steps: [Step]) -> [Winding] {
   }
 }
 
-pub fn Route.new(post_count: PostCount) -> Route { Route { post_count } }
+pub fn Route.new(post_count: PostCount) -> Route {
+  claim result.steps.is_empty() and result.post_count == post_count
+
+  Route { post_count }
+}
 
 // Each step takes one fathom of rope.
 pub fn Route.length(self) -> Int { @steps.size }
@@ -97,11 +104,17 @@ fn Route.step(edit self, step: Step) {
 fn Route.walk_south_side_to(edit self, gap: Int) {
   require 0 <= gap <= @post_count
   claim @gap == gap and not @is_north
+  claim @steps == walked_to(old @steps, gap)
   claim @windings == old @windings and @post_count == old @post_count
   claim @length() == old @length() + (gap - old @gap).abs() + if old @is_north { 1 } else { 0 }
 
   if @is_north { @step(:south) }
+  spec before = @steps
+  spec from = @gap
   while @gap != gap {
+    invariant min(from, gap) <= @gap <= max(from, gap)
+    invariant @steps == before + straight(from, @gap)
+
     @step(if @gap < gap { :east } else { :west })
   }
 }
@@ -109,6 +122,7 @@ fn Route.walk_south_side_to(edit self, gap: Int) {
 pub fn Route.wind(edit self, winding: Winding) {
   require @has_post(winding.post)
   claim @windings == old @windings + [winding]
+  claim @steps == after_move(old @steps, :wind(winding))
 
   start = Int(winding.post) + if winding.is_clockwise { 0 } else { 1 }
   if not (@is_north and @gap == start) {
@@ -121,6 +135,7 @@ pub fn Route.wind(edit self, winding: Winding) {
 
 pub fn Route.go_home(edit self) {
   claim @is_home() and @windings == old @windings
+  claim @steps == walked_to(old @steps, 0)
   claim @length() == old @length() + old @fathoms_from_home()
 
   @walk_south_side_to(0)
@@ -132,9 +147,11 @@ pub fn Route.make(edit self, move: Move) {
     :wind(winding) => @has_post(winding.post)
   }
 
+  claim succeeds == stays_in_field(after_move(old @steps, move), @post_count)
   claim if fails { self == old self }
+  claim if succeeds { @steps == after_move(old @steps, move) }
   claim if succeeds and move is :wind(winding) { @windings == old @windings + [winding] }
-  claim if succeeds and move is :step(step) { @steps == old @steps + [step] }
+  claim @post_count == old @post_count
 
   match move {
     :step(step) => {
@@ -142,6 +159,7 @@ pub fn Route.make(edit self, move: Move) {
       @step(step)
     }
     :wind(winding) => {
+      proof winding_reaches_its_post(@steps, winding, @post_count)
       if not @has_post(winding.post) { fail MoveError.no_such_post(winding.post) }
       @wind(winding)
     }
