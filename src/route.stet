@@ -169,9 +169,14 @@ pub fn Route.make(edit self, move: Move) {
 // Returns the shortest route from the ship and back that makes these windings and no others.
 pub fn loop_through(post_count: PostCount, windings: [Winding]) -> Route {
   claim result.is_home() and result.windings == windings
+  claim result.steps == walked_to(after_winding([], windings), 0)
 
   var route = Route.new(post_count)
-  for winding in windings { route.wind(winding) }
+  for at, winding in windings {
+    invariant route.steps == after_winding([], windings[..at])
+
+    route.wind(winding)
+  }
 
   route.go_home()
   route

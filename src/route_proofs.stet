@@ -20,6 +20,9 @@ spec fn straight(from: Int, to: Int) -> [Step] {
 
 // These steps, and then a walk along the south side to the gap.
 pub spec fn walked_to(steps: [Step], gap: Int) -> [Step] {
+  claim fathoms_east(result) == gap
+  claim if 0 <= fathoms_north(steps) <= 1 { fathoms_north(result) == 0 }
+
   south: [Step] = if fathoms_north(steps) > 0 { [:south] } else { [] }
   steps + south + straight(fathoms_east(steps), gap)
 }
@@ -51,4 +54,114 @@ proof fn winding_reaches_its_post(steps: [Step], winding: Winding, post_count: I
   before = after[..after.size - 1]
   prove fathoms_east(before) == start_of(winding)
   prove before.size > 0
+}
+
+// These steps, and then a move for each of the windings in turn.
+pub spec fn after_winding(steps: [Step], windings: [Winding]) -> [Step] {
+  last = windings.last() else return steps
+  after_move(after_winding(steps, windings[..windings.size - 1]), :wind(last))
+}
+
+// A move such as A' goes the shortest way: no other steps that add just its winding are fewer.
+pub proof fn no_way_to_wind_is_shorter(route: Route, winding: Winding, other: [Step]) {
+  require stays_in_field(route.steps + other, route.post_count)
+  require windings_made(route.steps + other) == route.windings + [winding]
+  claim after_move(route.steps, :wind(winding)).size <= route.steps.size + other.size
+
+  winding_wastes_no_rope(route.steps, [winding], other, route.post_count)
+}
+
+// The fewest steps that lead from the end of one route to the end of another with no winding.
+spec fn fathoms_between(from: [Step], to: [Step]) -> Int {
+  along = (fathoms_east(to) - fathoms_east(from)).abs()
+  if along == 0 {
+    (fathoms_north(to) - fathoms_north(from)).abs()
+  } else {
+    fathoms_north(from) + along + fathoms_north(to)
+  }
+}
+
+// Winding by moves, and then walking to where the other steps end, takes no more rope than they do.
+proof fn winding_wastes_no_rope(steps: [Step], made: [Winding], other: [Step], posts: PostCount) {
+  require stays_in_field(steps + other, posts)
+  require windings_made(steps + other) == windings_made(steps) + made
+
+  spec wound = after_winding(steps, made)
+  claim 0 <= fathoms_north(wound) <= 1
+  claim wound.size + fathoms_between(wound, steps + other) <= steps.size + other.size
+
+  decreases other.size
+
+  if other.last() is some(last) {
+    front = other[..other.size - 1]
+    prove steps + other == steps + front + [last]
+    one_more_step(steps + front, last, posts)
+    if last is :east | :west and fathoms_north(steps + front) > 0 {
+      windings_only_grow(steps, front)
+      (earlier, winding) = (made[..made.size - 1], made[made.size - 1])
+      winding_wastes_no_rope(steps, earlier, front, posts)
+      move_matches_pass(after_winding(steps, earlier), steps + front, last, winding)
+    } else {
+      winding_wastes_no_rope(steps, made, front, posts)
+      step_gains_a_fathom_at_most(wound, steps + front, last, posts)
+    }
+  } else {
+    prove made.size == 0 and steps + other == steps
+  }
+}
+
+proof fn one_more_step(steps: [Step], next: Step, posts: PostCount) {
+  require stays_in_field(steps + [next], posts)
+
+  spec made = windings_made(steps + [next])
+  claim stays_in_field(steps, posts) and 0 <= fathoms_north(steps) <= 1
+  claim if next is :east | :west and fathoms_north(steps) > 0 {
+    made.last() is some(winding)
+      and made == windings_made(steps) + [winding]
+      and fathoms_east(steps) == start_of(winding)
+      and winding.is_clockwise == (next == :east)
+  } else {
+    made == windings_made(steps)
+  }
+}
+
+// A move ends where any pass that makes its winding does, and goes there directly.
+proof fn move_matches_pass(wound: [Step], other: [Step], pass: Step, winding: Winding) {
+  require 0 <= fathoms_north(wound) <= 1
+  require fathoms_north(other) == 1, fathoms_east(other) == start_of(winding)
+  require pass == if winding.is_clockwise { Step.east } else { Step.west }
+
+  spec after = after_move(wound, :wind(winding))
+  claim fathoms_north(after) == 1 and fathoms_between(after, other + [pass]) == 0
+  claim after.size == wound.size + fathoms_between(wound, other) + 1
+
+  heading = if winding.is_clockwise { 1 } else { -1 }
+  prove fathoms_east(other + [pass]) == start_of(winding) + heading
+  prove fathoms_north(other + [pass]) == 1
+  prove fathoms_east(after) == start_of(winding) + heading
+  prove fathoms_north(after) == 1
+}
+
+proof fn step_gains_a_fathom_at_most(from: [Step], steps: [Step], next: Step, posts: PostCount) {
+  require 0 <= fathoms_north(from) <= 1, 0 <= fathoms_north(steps) <= 1
+  require stays_in_field(steps + [next], posts)
+  require next is :north | :south or fathoms_north(steps) == 0
+  claim fathoms_between(from, steps + [next]) <= fathoms_between(from, steps) + 1
+}
+
+proof fn windings_only_grow(steps: [Step], more: [Step]) {
+  claim windings_made(steps).size <= windings_made(steps + more).size
+
+  if more.size > 0 {
+    prove (steps + more)[..steps.size + more.size - 1] == steps + more[..more.size - 1]
+    windings_only_grow(steps, more[..more.size - 1])
+  }
+}
+
+// No loop from the ship and back is shorter than the one that moves make of the same windings.
+pub proof fn no_loop_is_shorter(other: Route) {
+  require other.gap == 0 and not other.is_north
+  claim walked_to(after_winding([], other.windings), 0).size <= other.steps.size
+
+  winding_wastes_no_rope([], other.windings, other.steps, other.post_count)
 }
