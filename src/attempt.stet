@@ -1,6 +1,6 @@
 // The player's route so far in one field.
 import ./field { Field, wins }
-import ./route { Move, MoveError, Route }
+import ./route { Move, MoveError, Route, after_moves, later_moves_mend_nothing, stays_in_field }
 
 pub type RopeError = runs_out | nothing_to_undo
 
@@ -10,21 +10,35 @@ pub type Verdict = won(Route) | terms_broken(Route) | too_long(Route)
 pub type Attempt { pub readonly field: Field, pub readonly route: Route, earlier: List<Route> = [] }
   claim fits(@route, @field)
   claim every route in @earlier { fits(route, @field) }
+  claim every method { @field == old @field }
 
 spec fn fits(route: Route, field: Field) -> Bool {
   route.post_count == field.post_count() and route.length() <= field.rope
 }
 
 pub fn Attempt.new(field: Field) -> Attempt {
+  claim result.field == field and result.route.steps.is_empty() and result.earlier.is_empty()
+
   Attempt { field, route: Route.new(field.post_count()) }
 }
 
 // Makes all of the moves, or none.
 pub fn Attempt.lay(edit self, moves: [Move]) {
+  spec laid = after_moves((old @route).steps, moves)
+  claim succeeds == (stays_in_field(laid, @route.post_count) and laid.size <= @field.rope)
+  claim if succeeds {
+    @route.steps == laid and @earlier == old @earlier + [old @route]
+  }
+
   claim if fails { self == old self }
+  claim if fails RopeError(_) { laid.size > @field.rope }
+  claim if fails MoveError(_) { not stays_in_field(laid, @route.post_count) }
 
   var longer = @route
-  for move in moves {
+  for at, move in moves {
+    invariant longer.steps == after_moves(@route.steps, moves[..at])
+
+    proof later_moves_mend_nothing(@route.steps, moves, at + 1, @route.post_count)
     longer.make(move)
     if longer.length() > @field.rope { fail RopeError.runs_out }
   }
@@ -33,11 +47,15 @@ pub fn Attempt.lay(edit self, moves: [Move]) {
 }
 
 pub fn Attempt.reset(edit self) {
+  claim @route.steps.is_empty() and @earlier == old @earlier + [old @route]
+
   @earlier.push(replace(edit @route, Route.new(@field.post_count())))
 }
 
 // Takes back the last `lay` or `reset`.
 pub fn Attempt.undo(edit self) {
+  claim fails == (old @earlier).is_empty()
+  claim if succeeds { @earlier + [@route] == old @earlier }
   claim if fails { self == old self }
 
   @route = @earlier.pop() else fail RopeError.nothing_to_undo

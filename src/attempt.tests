@@ -7,6 +7,12 @@ test "the rope can be laid to its last fathom, and no further" {
   expect attempt.route.length() == 6
 }
 
+test "a line that leaves the field is refused, even if it comes back" {
+  var attempt = Attempt.new(stops[0].field)
+  expect attempt.lay([:step(:west), :step(:east)]) fails :off_the_field(:west)
+  expect attempt.route.length() == 0
+}
+
 test "undo takes back each line in turn, and a reset too" (lines: List<List<Move>?>) {
   var attempt = Attempt.new(stops[stops.size - 1].field), routes = List<Route>()
   for line in lines {

@@ -47,6 +47,45 @@ pub spec fn after_move(steps: [Step], move: Move) -> [Step] {
   }
 }
 
+// These steps, and then each of the moves in turn.
+pub spec fn after_moves(steps: [Step], moves: [Move]) -> [Step] {
+  last = moves.last() else return steps
+  after_move(after_moves(steps, moves[..moves.size - 1]), last)
+}
+
+// The rest of a line can't mend first moves that take too much rope or leave the field.
+pub proof fn later_moves_mend_nothing(steps: [Step], moves: [Move], count: Int, post_count: Int) {
+  require 0 <= count <= moves.size
+
+  spec start = after_moves(steps, moves[..count])
+  spec whole = after_moves(steps, moves)
+  claim start.size <= whole.size
+  claim if stays_in_field(whole, post_count) { stays_in_field(start, post_count) }
+
+  decreases moves.size
+
+  if count < moves.size {
+    front = moves[..moves.size - 1]
+    later_moves_mend_nothing(steps, front, count, post_count)
+    prove front[..count] == moves[..count]
+    leaving_is_never_undone(after_moves(steps, front), whole, post_count)
+  } else {
+    prove moves[..count] == moves
+  }
+}
+
+proof fn leaving_is_never_undone(start: [Step], whole: [Step], post_count: Int) {
+  require start.is_prefix_of(whole)
+  claim if stays_in_field(whole, post_count) { stays_in_field(start, post_count) }
+  decreases whole.size
+
+  if start.size < whole.size {
+    leaving_is_never_undone(start, whole[..whole.size - 1], post_count)
+  } else {
+    prove start == whole
+  }
+}
+
 proof fn winding_reaches_its_post(steps: [Step], winding: Winding, post_count: Int) {
   spec after = after_move(steps, :wind(winding))
   claim if stays_in_field(after, post_count) { Int(winding.post) < post_count }
