@@ -1,11 +1,13 @@
 // A field is one puzzle: some posts, the farmer's terms and a length of rope.
-import ./route { Move, PostCount, Route }
+import ./route { Move, PostCount, Route, after_moves, walked_to }
 import ./windings { Post, comes_free, frees }
 
 // With just these posts pulled, the ship must come free, or else must stay.
 pub data Term { pulled: List<Post>, must_come_free: Bool }
 
 pub fn Term.is_met_by(self, route: Route) -> Bool {
+  claim result == (frees(route.windings, @pulled) == @must_come_free)
+
   comes_free(route.windings, @pulled) == @must_come_free
 }
 
@@ -17,6 +19,9 @@ pub type Field {
   // The rope is long enough for a known answer.
   claim wins(@answer, @terms, @rope)
 
+  // It's the least even number of fathoms that's at least half as long again as that answer.
+  claim @rope % 2 == 0 and 2 * (@rope - 2) < 3 * @answer.steps.size <= 2 * @rope
+
 pub spec fn wins(route: Route, terms: [Term], rope: Int) -> Bool {
   route.gap == 0
     and not route.is_north
@@ -26,8 +31,16 @@ pub spec fn wins(route: Route, terms: [Term], rope: Int) -> Bool {
 
 // Returns none unless the moves are an answer. They don't have to end at the ship.
 pub fn Field.new(post_count: PostCount, terms: [Term], moves: [Move]) -> Field? {
+  claim if result is some(field) {
+    field.terms == terms
+      and field.answer.post_count == post_count
+      and field.answer.steps == walked_to(after_moves([], moves), 0)
+  }
+
   var answer = Route.new(post_count)
-  for move in moves {
+  for at, move in moves {
+    invariant answer.steps == after_moves([], moves[..at])
+
     answer.make(move) catch _ { return none }
   }
 

@@ -30,6 +30,7 @@ pub type Route {
   claim fathoms_north(@steps) == if @is_north { 1 } else { 0 }
   claim @windings == windings_made(@steps)
   claim stays_in_field(@steps, @post_count)
+  claim (@steps.size + fathoms_east(@steps) + fathoms_north(@steps)) % 2 == 0
 
 pub spec fn fathoms_east(steps: [Step]) -> Int {
   steps.count(step => step == :east) - steps.count(step => step == :west)

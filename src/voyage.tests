@@ -1,4 +1,4 @@
-import ./route { Route }
+import ./route { Route, loop_through }
 import ./windings { comes_free }
 
 // What each farmer says, worked out from the words and not from the list of terms.
@@ -44,4 +44,16 @@ test "the terms and the answer match the farmer's words, whichever posts are pul
 test "no field is won by staying at the ship" {
   stop = stops[each(0..stops.size)]
   expect not stop.field.is_won_by(Route.new(stop.field.post_count()))
+}
+
+// A change to how moves are laid, or to an answer, would change what every player is given.
+test "each field's known answer and rope" {
+  expect stops.map(stop => stop.field.answer.length())
+    == [4, 6, 14, 20, 16, 18, 22, 26, 32, 30, 34, 54]
+  expect stops.map(stop => stop.field.rope) == [6, 10, 22, 30, 24, 28, 34, 40, 48, 46, 52, 82]
+}
+
+test "each known answer is the shortest loop with its windings" {
+  answer = stops[each(0..stops.size)].field.answer
+  expect answer == loop_through(answer.post_count, answer.windings)
 }
