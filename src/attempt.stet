@@ -1,6 +1,8 @@
 // The player's route so far in one field.
 import ./field { Field, wins }
-import ./route { Move, MoveError, Route, after_moves, later_moves_mend_nothing, stays_in_field }
+import ./route {
+  Move, MoveError, Route, after_moves, later_moves_mend_nothing, stays_in_field, walked_to,
+}
 
 pub type RopeError = runs_out | nothing_to_undo
 
@@ -69,6 +71,8 @@ pub fn Attempt.moor(self) -> Verdict {
       @is_finished_by(route) and not wins(route, @field.terms, @field.rope)
   }
 
+  claim (result is :too_long(_)) == (walked_to(@route.steps, 0).size > @field.rope)
+
   var route = @route
   route.go_home()
   if @field.is_won_by(route) { return :won(route) }
@@ -78,6 +82,7 @@ pub fn Attempt.moor(self) -> Verdict {
 // The route is the player's own, followed by the shortest way home that makes no winding.
 spec fn Attempt.is_finished_by(self, route: Route) -> Bool {
   route.is_home()
+    and route.steps == walked_to(@route.steps, 0)
     and route.windings == @route.windings
     and route.length() == @route.length() + @route.fathoms_from_home()
 }

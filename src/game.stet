@@ -1,4 +1,6 @@
 // The state of a game, and its answer to each command.
+part game_rules
+
 import ./attempt { Attempt, RopeError }
 import ./commands { Command, read_command }
 import ./field { wins }
@@ -20,7 +22,12 @@ pub type Game {
     if mooring is some(route) { wins(route, stops[at].field.terms, stops[at].field.rope) }
   }
 
+  // No win is ever lost, or replaced by a longer one.
+  claim every method { keeps_wins(old @moorings, @moorings) }
+
 pub fn Game.new() -> Game {
+  claim every mooring in result.moorings { mooring is none }
+
   Game { stop: 0, attempt: Attempt.new(stops[0].field), moorings: List.filled(stops.size, none) }
 }
 
@@ -50,6 +57,7 @@ fn Game.sail_to(edit self, stop: Int) -> Text {
 
 fn Game.moor(edit self) -> Text {
   claim if (old @attempt).moor() is :won(_) { @moorings[@stop] is not none }
+  claim @has_logged(old self)
 
   verdict = @attempt.moor()
   report = view.verdict(@attempt.field, verdict)
@@ -61,6 +69,7 @@ fn Game.moor(edit self) -> Text {
 
 fn Game.obey(edit self, command: Command) -> Text {
   claim if fails { self == old self }
+  claim if command is :moor { @has_logged(old self) } else { @moorings == old @moorings }
 
   match command {
     :trace(moves) => @attempt.lay(moves)
