@@ -9,7 +9,11 @@ pub type RopeError = runs_out | nothing_to_undo
 // Each holds the whole loop, back to the ship.
 pub type Verdict = won(Route) | terms_broken(Route) | too_long(Route)
 
-pub type Attempt { pub readonly field: Field, pub readonly route: Route, earlier: List<Route> = [] }
+pub type Attempt {
+  pub readonly field: Field,
+  pub readonly route: Route,
+  pub readonly earlier: List<Route> = [],
+}
   claim fits(@route, @field)
   claim every route in @earlier { fits(route, @field) }
   claim every method { @field == old @field }

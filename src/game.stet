@@ -4,7 +4,7 @@ part game_rules
 import ./attempt { Attempt, RopeError }
 import ./commands { Command, read_command }
 import ./field { wins }
-import ./route { MoveError, Route }
+import ./route { MoveError, Route, Step, after_moves, stays_in_field }
 import ./view
 import ./voyage { stops }
 
@@ -37,6 +37,8 @@ pub fn Game.opening(self) -> Text {
 
 // Returns the first field after this one that hasn't been won, going round to the start.
 fn Game.next_stop(self) -> Int? {
+  claim if result is some(stop) { @is_next(stop) } else { @has_won_all() }
+
   for ahead in 1..=stops.size {
     stop = (@stop + ahead) % stops.size
     if @moorings[stop] is none { return stop }
@@ -68,8 +70,9 @@ fn Game.moor(edit self) -> Text {
 }
 
 fn Game.obey(edit self, command: Command) -> Text {
+  claim succeeds == (old self).accepts(command)
   claim if fails { self == old self }
-  claim if command is :moor { @has_logged(old self) } else { @moorings == old @moorings }
+  claim if succeeds { @has_obeyed(command, old self) }
 
   match command {
     :trace(moves) => @attempt.lay(moves)
@@ -106,6 +109,14 @@ fn Game.obey(edit self, command: Command) -> Text {
 }
 
 pub fn Game.respond(edit self, line: Str) -> Text {
+  claim if read_command(line) returns read {
+    if read is some(command) and (old self).accepts(command) {
+      @has_obeyed(command, old self)
+    } else {
+      self == old self
+    }
+  }
+
   command = read_command(line) else return "That isn't a move or a command. Type help for a list."
   @obey(command) catch refusal {
     match refusal {

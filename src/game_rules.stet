@@ -17,3 +17,68 @@ spec fn Game.has_logged(self, before: Game) -> Bool {
     and kept.steps.size <= route.steps.size
     and @moorings == before.moorings.with_item_at(before.stop, kept)
 }
+
+spec fn Game.has_won_all(self) -> Bool {
+  every mooring in @moorings { mooring is not none }
+}
+
+// How many fields lie between this one and that, going forward and round to the start.
+spec fn Game.fields_before(self, stop: Int) -> Int {
+  if stop > @stop { stop - @stop - 1 } else { stop + @moorings.size - @stop - 1 }
+}
+
+spec fn Game.is_next(self, stop: Int) -> Bool {
+  0 <= stop < @moorings.size and @moorings[stop] is none and every at, mooring in @moorings {
+    if mooring is none { @fields_before(stop) <= @fields_before(at) }
+  }
+}
+
+spec fn Game.accepts(self, command: Command) -> Bool {
+  post_count = @attempt.route.post_count
+  match command {
+    :trace(moves) => {
+      laid = after_moves(@attempt.route.steps, moves)
+      stays_in_field(laid, post_count) and laid.size <= @attempt.field.rope
+    }
+    :pull(posts) => every post in posts { Int(post) < post_count }
+    :field(number) => 1 <= number <= stops.size
+    :undo => @attempt.earlier.size > 0
+    :moor | :hint | :answer | :next | :fields | :reset | :look | :help | :quit => true
+  }
+}
+
+// Says all that a command changes, if it's accepted.
+spec fn Game.has_obeyed(self, command: Command, before: Game) -> Bool {
+  (now, was) = (@attempt, before.attempt)
+  is_rope_right = match command {
+    :trace(moves) => @has_laid(after_moves(was.route.steps, moves), before)
+    :reset => @has_laid([], before)
+    :undo => @stop == before.stop and now.earlier + [now.route] == was.earlier
+    :field(number) => @stop == number - 1 and @has_sailed(before)
+    :next => @has_sailed(before)
+      and if before.has_won_all() { @stop == before.stop } else { before.is_next(@stop) }
+    :pull(_) | :moor | :hint | :answer | :fields | :look | :help | :quit =>
+      @stop == before.stop and now == was
+  }
+
+  is_logbook_right = if command is :moor {
+    @has_logged(before)
+  } else {
+    @moorings == before.moorings
+  }
+
+  is_rope_right and is_logbook_right and @is_over == (before.is_over or command is :quit)
+}
+
+// The route is now these steps, and `undo` would bring back the one before.
+spec fn Game.has_laid(self, steps: [Step], before: Game) -> Bool {
+  @stop == before.stop
+    and @attempt.route.steps == steps
+    and @attempt.earlier == before.attempt.earlier + [before.attempt.route]
+}
+
+// Sailing to another field drops the rope, and staying in this one keeps it.
+spec fn Game.has_sailed(self, before: Game) -> Bool {
+  if @stop == before.stop { return @attempt == before.attempt }
+  @attempt.route.steps.size == 0 and @attempt.earlier.size == 0
+}
