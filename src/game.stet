@@ -73,6 +73,8 @@ fn Game.obey(edit self, command: Command) -> Text {
   claim succeeds == (old self).accepts(command)
   claim if fails { self == old self }
   claim if succeeds { @has_obeyed(command, old self) }
+  claim if succeeds and command is :pull(posts) { result == view.pull(@attempt.route, posts) }
+  claim if succeeds and command is :trace(_) | :undo | :reset { result == view.progress(@attempt) }
 
   match command {
     :trace(moves) => @attempt.lay(moves)

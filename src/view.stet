@@ -4,7 +4,7 @@ import ./field { Field, Term }
 import ./picture
 import ./route { Route, loop_through }
 import ./voyage { stops }
-import ./windings { Post, Winding, cancel, comes_free, find_pair, labels, without }
+import ./windings { Post, Winding, cancel, comes_free, find_pair, frees, labels, without }
 
 pub const welcome = """
   ANCHOR IN THE WHEAT
@@ -42,6 +42,8 @@ fn term_text(term: Term) -> Text {
 }
 
 pub fn progress(attempt: Attempt) -> Text {
+  claim result.ends_with("\nDrawn tight:  {labels(cancel(attempt.route.windings))}")
+
   route = attempt.route
   way_home = if route.is_home() {
     ""
@@ -83,6 +85,9 @@ fn cancellations(windings: [Winding]) -> List<Text> {
 
 // The posts are pulled as if the anchor had been brought home, which makes no more windings.
 pub fn pull(route: Route, pulled: [Post]) -> Text {
+  spec is_free = frees(route.windings, pulled)
+  claim result.ends_with(if is_free { "The ship comes free." } else { "The ship stays." })
+
   remaining = without(route.windings, pulled)
   outcome = if comes_free(route.windings, pulled) {
     "{picture.draw_adrift(route.post_count, pulled)}\n"
@@ -100,14 +105,18 @@ pub fn pull(route: Route, pulled: [Post]) -> Text {
     """
 }
 
+fn term_line(term: Term, route: Route, width: Int) -> Text {
+  spec is_met = frees(route.windings, term.pulled) == term.must_come_free
+  claim result.starts_with(if is_met { "  met    " } else { "  BROKEN " })
+
+  mark = if term.is_met_by(route) { "met   " } else { "BROKEN" }
+  left = cancel(without(route.windings, term.pulled))
+  "  {mark} {term_text(term).pad_end(width)}  Leaves {labels(left)}"
+}
+
 fn inspection(field: Field, route: Route) -> Text {
   width = field.terms.map(term => term_text(term).size).max() else 0
-  lines = field.terms.map(term => {
-    mark = if term.is_met_by(route) { "met   " } else { "BROKEN" }
-    left = cancel(without(route.windings, term.pulled))
-    "  {mark} {term_text(term).pad_end(width)}  Leaves {labels(left)}"
-  })
-
+  lines = field.terms.map(term => term_line(term, route, width))
   "{picture.draw(route)}\nThe farmer tries each term.\n{lines.join("\n")}"
 }
 
