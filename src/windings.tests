@@ -1,3 +1,5 @@
+import ./paper { cancel_on_paper }
+
 fn read(text: Str) -> List<Winding> {
   text.words().map(word => Winding { post: Post.all[word[0] - 'A'], is_clockwise: word.size == 1 })
 }
@@ -15,21 +17,6 @@ test "either of two posts frees the ship, and a third doesn't" {
   rope = read("A B A' B'")
   expect comes_free(rope, [:a]) and comes_free(rope, [:b])
   expect not comes_free(rope, [:c])
-}
-
-// Strikes out pairs in the written form until there are none, as a player would on paper.
-fn cancel_on_paper(windings: [Winding]) -> Text {
-  var text = windings.map(winding => "{winding.label()} ").join("")
-  loop {
-    size = text.size
-    for letter in ["A", "B", "C", "D"] {
-      text = text.replace("{letter} {letter}' ", "").replace("{letter}' {letter} ", "")
-    }
-
-    if text.size == size {
-      return if size == 0 { "nothing" } else { text.trim() }
-    }
-  }
 }
 
 test "canceling matches striking out pairs on paper" (windings: List<Winding>) {
