@@ -9,12 +9,15 @@ test "a line with anything else in it isn't a route" {
   expect read_moves(each("A x", "A''", "'", "A '", "n'", "é", "Aé", "norther")) is none
 }
 
-test "moves read back as they're written" (moves: List<Move>, has_spaces: Bool) {
-  words = moves.map(move => match move {
+fn spelled(move: Move) -> Text {
+  match move {
     :step(step) => "{step.name.first_bytes(1)}"
     :wind(winding) => winding.label()
-  })
+  }
+}
 
+test "moves read back as they're written" (moves: List<Move>, has_spaces: Bool) {
+  words = moves.map(move => spelled(move))
   expect read_moves(words.join(if has_spaces { " " } else { "" })) == moves
 }
 
@@ -26,5 +29,41 @@ expect read_command("pull C, A and ca") == :pull([:a, :c])
 expect read_command("field 12") == :field(12)
 expect read_command("pull nothing") == :pull([])
 expect read_command("pull A'") is none
+
+test read_command {
+  "look"    => :look
+  "moor"    => :moor
+  "next"    => :next
+  "fields"  => :fields
+  "field"   => :fields
+  "field x" => none
+  "hint"    => :hint
+  "answer"  => :answer
+  "reset"   => :reset
+  "help"    => :help
+  "?"       => :help
+  "quit"    => :quit
+  "q"       => :quit
+  "exit"    => :quit
+}
+
+// This would fail if a short word such as "a", "n" or "new" were taken for a command.
+test "every line of up to three letters that spells moves is read as those moves" {
+  letters = ["", "n", "s", "e", "w", "a", "b", "c", "d"]
+  for first in letters[1..] {
+    for second in letters {
+      for third in letters {
+        line = "{first}{second}{third}"
+        expect read_command(line) is some(:trace(moves)) and moves.size == line.size
+      }
+    }
+  }
+}
+
+test "a line of moves is read whole and in order" (first: Move, others: List<Move>) {
+  moves = [first] + others
+  line = moves.map(move => spelled(move)).join(each(" ", "", ", "))
+  expect read_command(each(line, line.upper_ascii(), line.lower_ascii())) == :trace(moves)
+}
 
 test "no text makes the reader panic" (text: Text) { _ = read_command(text) }

@@ -48,6 +48,7 @@ test "a route that's turned down shows the broken terms, and can be carried on" 
 }
 
 expect play(["A", "moor"]).ends_with("\nType next to sail on.")
+expect play(["help"]) == view.help
 expect play(["next", "hint"]).starts_with("Each post needs a winding")
 expect play(["field 12", "next"]).starts_with("Field 1 of 12")
 expect play(["A", "moor", "field 12", "next"]).starts_with("Field 2 of 12")
@@ -64,16 +65,31 @@ test "the logbook keeps the shortest win, and no loss" {
     == ["  1  The Lone Post           moored with 4 fathoms (the bosun: 4)", "  2  Belt and Braces"]
 }
 
+test "a win with less rope than the bosun's is praised, and replaces his in the logbook" {
+  bosuns = ["field 9", "A B D' A' C D B' C'", "moor", "reset"]
+  shorter = ["field 9", "D' B' A B C D B C' B' A'", "moor", "reset"]
+  expect play(bosuns[..3]).contains("\nMOORED, with 32 fathoms. The bosun can do no better.\n")
+  expect play(shorter[..3]).contains("\nMOORED, with 30 fathoms. That beats the bosun's 32!\n")
+
+  both = each(bosuns[..] + shorter, shorter[..] + bosuns)
+  expect play(both + ["fields"]).lines()[8]
+    == "  9  Crossed Teams           moored with 30 fathoms (the bosun: 32)"
+}
+
 test "the answers that the game shows win the whole voyage" {
   var game = Game.new()
   for at in 0..stops.size {
     shown = game.respond("answer")
     _ = game.respond(shown.lines().last() else panic("the answer is on the last line"))
     reply = game.respond("moor")
-    expect reply.contains("MOORED")
+    length = stops[at].field.answer.length()
+    expect shown.contains("The bosun's route takes {length} fathoms.")
+    expect reply.contains("MOORED, with {length} fathoms. The bosun can do no better.")
     expect reply.ends_with(view.voyage_complete) == (at == stops.size - 1)
     _ = game.respond("next")
   }
+
+  expect game.respond("next") == "{game.respond("fields")}\n{view.voyage_complete}"
 }
 
 type FieldIndex = Int where 0 <= it < 12

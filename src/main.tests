@@ -12,9 +12,21 @@ test "the game ends at the end of its input, even without a last newline" with s
   })
 }
 
+test "each line gets the game's reply, in one game that goes on" with scenarios {
+  lines = ["A", "", "xyzzy", "e e", "pull A", "moor", "next", "undo", "fields"]
+  var game = Game.new()
+  var expected = "{game.opening()}\n\n"
+  for line in lines { expected.add("{game.respond(line)}\n\n") }
+
+  with_game(() => {
+    expect run_command("", input: lines.join("\n")).stdout == expected
+  })
+}
+
 test "nothing is read after quit" with scenarios {
   with_game(() => {
-    expect run_command("", input: "quit\nlook\n").stdout.ends_with("Fair winds.\n\n")
+    run = run_command("", input: "quit\nlook\n")
+    expect run.exit_code == 0 and run.stdout.ends_with("Fair winds.\n\n")
   })
 }
 

@@ -22,3 +22,9 @@ done
 expect_text "That isn't a move"
 expect_text 'The rope is too short'
 expect_text 'Drawn tight:  A'
+
+# A folder is input that can't be read.
+status=0
+"$PROGRAM" < . > /dev/null 2> out || status=$?
+[ $status -eq 2 ] || { echo "expected to exit with 2, but got $status"; exit 1; }
+expect_text 'anchor: '
