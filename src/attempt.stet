@@ -39,6 +39,7 @@ pub fn Attempt.lay(edit self, moves: [Move]) {
   claim if fails { self == old self }
   claim if fails RopeError(_) { laid.size > @field.rope }
   claim if fails MoveError(_) { not stays_in_field(laid, @route.post_count) }
+  claim never panics
 
   var longer = @route
   for at, move in moves {
@@ -76,6 +77,7 @@ pub fn Attempt.moor(self) -> Verdict {
   }
 
   claim (result is :too_long(_)) == (walked_to(@route.steps, 0).size > @field.rope)
+  claim never panics
 
   var route = @route
   route.go_home()
