@@ -1,3 +1,5 @@
+import ./picture
+
 // Returns the answer to the last of the lines.
 fn play(lines: [Str]) -> Text {
   var game = Game.new(), reply = ""
@@ -19,6 +21,8 @@ test "a field shows the farmer's terms" {
 }
 
 expect play(["e e"]) == "That goes off the east edge of the field. No rope was laid."
+expect play(["s"]) == "That goes off the south edge of the field. No rope was laid."
+expect play(["field 4", "A D'"]) == "This field has no post D."
 expect play(["B"]) == "This field has no post B."
 expect play(["A A A"]).starts_with("The rope is too short")
 expect play(["undo"]) == "There's nothing to undo."
@@ -54,6 +58,14 @@ expect play(["field 12", "next"]).starts_with("Field 1 of 12")
 expect play(["A", "moor", "field 12", "next"]).starts_with("Field 2 of 12")
 expect play(["A", "field 1"]) == play(["A", "look"])
 expect play(["A", "next", "undo"]) == "There's nothing to undo."
+
+expect Game.new().opening() == "{view.welcome}\n\n{view.help}\n\n{play(["look"])}"
+
+test "each field has its own hint, and draws its own answer" {
+  at = each(0..stops.size)
+  expect play(["field {at + 1}", "hint"]) == stops[at].hint
+  expect play(["field {at + 1}", "answer"]).starts_with(picture.draw(stops[at].field.answer))
+}
 
 test "a field's number is checked" {
   expect play(["field {each(0, 13, Int.min_value())}"]) == "The fields are numbered from 1 to 12."

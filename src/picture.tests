@@ -15,6 +15,12 @@ test "a ship that's adrift leaves just the posts behind" {
   expect draw_adrift(2, [:a]).lines().last() == "       .    [B]"
 }
 
+test "just the pulled posts are drawn as holes" (post_count: PostCount, pulled: List<Post>) {
+  marks = Post.all[..post_count].map(post => if pulled.has(post) { "." } else { "[{post.letter}]" })
+  expect draw(Route.new(post_count), pulled).lines()[1].words().list().join(" ") == marks.join(" ")
+  expect draw_adrift(post_count, pulled).lines()[3].words().list().join(" ") == marks.join(" ")
+}
+
 // Follows the rope from the ship as a player's eye would. Returns the windings that it's seen to
 // make, how many posts it passes on either side, and the mark that it ends at.
 fn follow(picture: Str) -> (List<Winding>, Int, Char) {
