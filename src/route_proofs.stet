@@ -67,10 +67,7 @@ pub proof fn later_moves_mend_nothing(steps: [Step], moves: [Move], count: Int, 
   if count < moves.size {
     front = moves[..moves.size - 1]
     later_moves_mend_nothing(steps, front, count, post_count)
-    prove front[..count] == moves[..count]
     leaving_is_never_undone(after_moves(steps, front), whole, post_count)
-  } else {
-    prove moves[..count] == moves
   }
 }
 
@@ -81,8 +78,6 @@ proof fn leaving_is_never_undone(start: [Step], whole: [Step], post_count: Int) 
 
   if start.size < whole.size {
     leaving_is_never_undone(start, whole[..whole.size - 1], post_count)
-  } else {
-    prove start == whole
   }
 }
 
@@ -133,7 +128,6 @@ proof fn winding_wastes_no_rope(steps: [Step], made: [Winding], other: [Step], p
 
   if other.last() is some(last) {
     front = other[..other.size - 1]
-    prove steps + other == steps + front + [last]
     one_more_step(steps + front, last, posts)
     if last is :east | :west and fathoms_north(steps + front) > 0 {
       windings_only_grow(steps, front)
@@ -142,10 +136,7 @@ proof fn winding_wastes_no_rope(steps: [Step], made: [Winding], other: [Step], p
       move_matches_pass(after_winding(steps, earlier), steps + front, last, winding)
     } else {
       winding_wastes_no_rope(steps, made, front, posts)
-      step_gains_a_fathom_at_most(wound, steps + front, last, posts)
     }
-  } else {
-    prove made.size == 0 and steps + other == steps
   }
 }
 
@@ -181,20 +172,10 @@ proof fn move_matches_pass(wound: [Step], other: [Step], pass: Step, winding: Wi
   prove fathoms_north(after) == 1
 }
 
-proof fn step_gains_a_fathom_at_most(from: [Step], steps: [Step], next: Step, posts: PostCount) {
-  require 0 <= fathoms_north(from) <= 1, 0 <= fathoms_north(steps) <= 1
-  require stays_in_field(steps + [next], posts)
-  require next is :north | :south or fathoms_north(steps) == 0
-  claim fathoms_between(from, steps + [next]) <= fathoms_between(from, steps) + 1
-}
-
 proof fn windings_only_grow(steps: [Step], more: [Step]) {
   claim windings_made(steps).size <= windings_made(steps + more).size
 
-  if more.size > 0 {
-    prove (steps + more)[..steps.size + more.size - 1] == steps + more[..more.size - 1]
-    windings_only_grow(steps, more[..more.size - 1])
-  }
+  if more.size > 0 { windings_only_grow(steps, more[..more.size - 1]) }
 }
 
 // No loop from the ship and back is shorter than the one that moves make of the same windings.

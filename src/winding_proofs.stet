@@ -116,6 +116,5 @@ proof fn pulled_in_turn(rope: [Winding], few: [Post], more: [Post]) {
   if rope.last() is some(last) {
     front = rope[..rope.size - 1]
     pulled_in_turn(front, few, more)
-    filter_join(standing(front, few), standing([last], few), winding => not more.has(winding.post))
   }
 }
