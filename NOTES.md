@@ -25,8 +25,9 @@
   `moor` says how much is lacking.
 - `pull` and `moor` leave the rope and the posts as they were, so the player can go on. `pull` with
   no posts shows the windings canceling as they are.
-- Any field can be played at any time. Sailing to another drops the rope that was laid, and `next`
-  goes to the next field that hasn't been won.
+- Any field can be played at any time. Sailing to another drops the rope that was laid, but choosing
+  the same one keeps it. `next` goes round to the next field that hasn't been won, or shows the
+  logbook if there's none.
 - The logbook keeps the shortest win in each field, even after a hint or the answer. Nothing is
   saved between runs.
 - Capitals and commas make no difference, so `a` is `A` and not `A'`. An empty line is `look`.

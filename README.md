@@ -39,15 +39,30 @@ comes free when nothing is left.
 - Pulling more posts never catches a ship that was free, and drawing the rope tight before a pull
   makes no difference to what's left.
 - The recorded windings are exactly the route's passes north of the posts, in order. A move such as
-  `A'` adds just that winding, and the walk home adds none.
+  `A'` adds just that winding, and no other way to it is shorter. The walk home adds none.
+- A line of moves is accepted exactly when it stays in the field and fits the rope, and then lays
+  just those moves, in order. So the rope that's laid is never longer than the rope supplied.
+- Each field's rope is half as long again as its known answer, rounded up to an even number.
 - Mooring wins exactly when the route, with its walk home, fits the rope and meets every listed
-  term. The logbook holds only winning routes.
-- The rope that's laid is never longer than the rope supplied, and a command that's refused leaves
-  the game as it was.
+  term. Neither laying a line nor judging a route can crash.
+- The logbook keeps the shortest win in each field. A loss adds nothing to it, and no command loses
+  a win or touches another field's.
+- `undo` takes back the last line or `reset`, and `next` goes to the next field that hasn't been
+  won. Only moves, `undo`, `reset` and sailing to another field change the rope. A line that's
+  refused, or isn't understood, leaves the game as it was.
+- The text for a pull ends with "The ship comes free" or "The ship stays" as the first rule says.
+  The line for a term says "met" or "BROKEN" by the same rule, and "Drawn tight" is made from the
+  windings that are left after canceling.
+
+**Where the proofs stop:** they start from the command that a line is read as, and end at those
+pieces of text.
 
 **Checked as the program is built:** each field's known answer wins with the rope supplied.
 
-**Only tested:** reading what you type and laying those moves; undo; that the listed terms say what
-the farmer says; that the answers shown win when they're typed in; and all that's printed. One test
-follows the rope through generated pictures, and compares it with the recorded windings. The known
-answers are short, but aren't proved to be the shortest.
+**Only tested:** reading what you type; that the listed terms say what the farmer says; that the
+answers shown win when they're typed in; spelling out windings, putting replies together and
+printing them; the pictures; and that the rest of the game doesn't crash. Tests type generated
+routes into every field, and compare the replies to `look`, `pull` and `moor` with canceling on
+paper. Another follows the rope through generated pictures.
+
+The known answers are short, but needn't be the shortest. Field 9's can be beaten by two fathoms.
