@@ -19,7 +19,7 @@ pub type Attempt {
   claim every method { @field == old @field }
 
 spec fn fits(route: Route, field: Field) -> Bool {
-  route.post_count == field.post_count() and route.length() <= field.rope
+  route.post_count == field.answer.post_count and route.steps.size <= field.rope
 }
 
 pub fn Attempt.new(field: Field) -> Attempt {
@@ -40,6 +40,9 @@ pub fn Attempt.lay(edit self, moves: [Move]) {
   claim if fails RopeError(_) { laid.size > @field.rope }
   claim if fails MoveError(_) { not stays_in_field(laid, @route.post_count) }
   claim never panics
+
+  // A player is never stopped from laying the known answer.
+  claim if laid == @field.answer.steps { succeeds }
 
   var longer = @route
   for at, move in moves {
@@ -78,6 +81,9 @@ pub fn Attempt.moor(self) -> Verdict {
 
   claim (result is :too_long(_)) == (walked_to(@route.steps, 0).size > @field.rope)
   claim never panics
+
+  // A player who has laid the known answer is never turned down.
+  claim if @route.steps == @field.answer.steps { result is :won(_) }
 
   var route = @route
   route.go_home()
