@@ -61,12 +61,21 @@ fn Game.moor(edit self) -> Text {
   claim if (old @attempt).moor() is :won(_) { @moorings[@stop] is not none }
   claim @has_logged(old self)
 
+  // The reply reports the verdict, and a win ends the voyage exactly when every field has been won.
+  spec judged = (old @attempt).moor()
+  spec told = view.verdict((old @attempt).field, judged)
+  claim if judged is :won(_) {
+    result == "{told}\n{if @has_won_all() { view.voyage_complete } else { view.sail_on }}"
+  } else {
+    result == told
+  }
+
   verdict = @attempt.moor()
   report = view.verdict(@attempt.field, verdict)
   :won(route) = verdict else return report
   is_beaten = @moorings[@stop] is some(best) and best.length() <= route.length()
   if not is_beaten { @moorings[@stop] = route }
-  "{report}\n{if @next_stop() is none { view.voyage_complete } else { "Type next to sail on." }}"
+  "{report}\n{if @next_stop() is none { view.voyage_complete } else { view.sail_on }}"
 }
 
 fn Game.obey(edit self, command: Command) -> Text {

@@ -104,6 +104,17 @@ test "the answers that the game shows win the whole voyage" {
   expect game.respond("next") == "{game.respond("fields")}\n{view.voyage_complete}"
 }
 
+test "the voyage ends with the last field to be won, whichever that is" {
+  var game = Game.new()
+  first = each(0..stops.size)
+  for won in 1..=stops.size {
+    at = (first + won - 1) % stops.size
+    _ = game.sail_to(at)
+    _ = game.respond(stops[at].field.answer.steps.map(step => step.name).join(" "))
+    expect game.respond("moor").ends_with("Well sailed!") == (won == stops.size)
+  }
+}
+
 type FieldIndex = Int where 0 <= it < 12
 
 test "no commands make the game panic" (stop: FieldIndex, commands: List<Command>) {

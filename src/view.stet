@@ -161,6 +161,8 @@ pub fn logbook(moorings: [Route?]) -> Text {
   lines.join("\n")
 }
 
+pub const sail_on = "Type next to sail on."
+
 pub const voyage_complete =
   "You've moored in every field, and not one farmer is cross. Well sailed!"
 
