@@ -27,6 +27,7 @@ expect read_command("a") == :trace([clockwise_a])
 expect read_command("undo it") is none
 expect read_command("pull C, A and ca") == :pull([:a, :c])
 expect read_command("field 12") == :field(12)
+expect read_command("field 1 2") is none
 expect read_command("pull nothing") == :pull([])
 expect read_command("pull A'") is none
 

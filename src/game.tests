@@ -22,6 +22,8 @@ test "a field shows the farmer's terms" {
 
 expect play(["e e"]) == "That goes off the east edge of the field. No rope was laid."
 expect play(["s"]) == "That goes off the south edge of the field. No rope was laid."
+expect play(["w"]) == "That goes off the west edge of the field. No rope was laid."
+expect play(["n n"]) == "That goes off the north edge of the field. No rope was laid."
 expect play(["field 4", "A D'"]) == "This field has no post D."
 expect play(["B"]) == "This field has no post B."
 expect play(["A A A"]).starts_with("The rope is too short")
@@ -36,6 +38,7 @@ expect play(["A", "reset", "look"]) == play(["look"])
 expect play(["A", "s w", "undo"]) == play(["A"])
 
 expect play(["pull A B"]) == "This field has no post B."
+expect play(["field 2", "pull A C D"]) == "This field has no post C."
 expect play(["A", "pull A", "look"]) == play(["A", "look"])
 
 expect play(["n e s w", "moor"]).contains("MOORED, with 4 fathoms. The bosun can do no better.")
@@ -123,6 +126,17 @@ test "no commands make the game panic" (stop: FieldIndex, commands: List<Command
   for command in commands {
     _ = game.obey(command) catch _ { continue }
   }
+}
+
+test "typing what the first hint says wins the field" {
+  (_, some(advice)) = stops[0].hint.cut_text("type ") else panic("the hint says what to type")
+  expect play([advice.cut(',').0, "moor"]).contains("MOORED")
+}
+
+test "a hint that counts the windings agrees with the answer" {
+  (at, word, count) = each((10, "ten", 10), (11, "sixteen", 16))
+  expect stops[at].hint.ends_with("It takes {word} windings.")
+  expect stops[at].field.answer.windings.size == count
 }
 
 test "the plain route that a hint leads to fits the rope too" {

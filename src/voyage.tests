@@ -41,6 +41,11 @@ test "the terms and the answer match the farmer's words, whichever posts are pul
   }
 }
 
+test "the terms name only posts that are in their field" {
+  field = stops[each(0..stops.size)].field
+  expect field.terms.all(term => term.pulled.all(post => Int(post) < field.post_count()))
+}
+
 test "no field is won by staying at the ship" {
   stop = stops[each(0..stops.size)]
   expect not stop.field.is_won_by(Route.new(stop.field.post_count()))
