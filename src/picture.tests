@@ -1,4 +1,4 @@
-import ./route { Move }
+import ./route { Move, Step }
 import ./windings { Winding }
 
 test "a loop around one post" {
@@ -19,6 +19,19 @@ test "just the pulled posts are drawn as holes" (post_count: PostCount, pulled: 
   marks = Post.all[..post_count].map(post => if pulled.has(post) { "." } else { "[{post.letter}]" })
   expect draw(Route.new(post_count), pulled).lines()[1].words().list().join(" ") == marks.join(" ")
   expect draw_adrift(post_count, pulled).lines()[3].words().list().join(" ") == marks.join(" ")
+}
+
+test "a tangled rope is packed into 80 columns" {
+  var route = Route.new(4)
+  for _ in 0..20 { route.wind(Winding { post: :a, is_clockwise: true }) }
+  route.go_home()
+  expect draw(route).lines().all(line => line.char_count() <= 80)
+}
+
+test "the hull stretches to hold both ends of the rope" {
+  var route = Route.new(1)
+  for step in [Step.north, :south, :north, :south] { route.make(:step(step)) }
+  expect draw(route).lines().last() == "  ╘═╧═════╧═╛ ship"
 }
 
 // Follows the rope from the ship as a player's eye would. Returns the windings that it's seen to
