@@ -43,6 +43,7 @@ comes free when nothing is left.
 - A line of moves is accepted exactly when it stays in the field and fits the rope, and then lays
   just those moves, in order. So the rope that's laid is never longer than the rope supplied.
 - Each field's rope is half as long again as its known answer, rounded up to an even number.
+  Moves that lay that answer are accepted, and mooring then wins.
 - Mooring wins exactly when the route, with its walk home, fits the rope and meets every listed
   term. Neither laying a line nor judging a route can crash.
 - The logbook keeps the shortest win in each field. A loss adds nothing to it, and no command loses
@@ -53,6 +54,8 @@ comes free when nothing is left.
 - The text for a pull ends with "The ship comes free" or "The ship stays" as the first rule says.
   The line for a term says "met" or "BROKEN" by the same rule, and "Drawn tight" is made from the
   windings that are left after canceling.
+- The reply to `moor` is made from the judge's verdict. After a win, it says that the voyage is
+  complete exactly when every field has been won.
 
 **Where the proofs stop:** they start from the command that a line is read as, and end at those
 pieces of text.
@@ -60,9 +63,9 @@ pieces of text.
 **Checked as the program is built:** each field's known answer wins with the rope supplied.
 
 **Only tested:** reading what you type; that the listed terms say what the farmer says; that the
-answers shown win when they're typed in; spelling out windings, putting replies together and
-printing them; the pictures; and that the rest of the game doesn't crash. Tests type generated
-routes into every field, and compare the replies to `look`, `pull` and `moor` with canceling on
-paper. Another follows the rope through generated pictures.
+answers shown win when they're typed in; spelling out windings and verdicts, putting replies
+together and printing them; the pictures; and that the rest of the game doesn't crash. Tests type
+generated routes into every field, and compare the replies to `look`, `pull` and `moor` with
+canceling on paper. Another follows the rope through generated pictures.
 
 The known answers are short, but needn't be the shortest. Field 9's can be beaten by two fathoms.
