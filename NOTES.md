@@ -1,15 +1,7 @@
 # Notes
 
 ## Open questions
-- The brief doesn't say how a route is traced or how rope is measured. Here the posts stand in a
-  row, the anchor moves by compass steps along either side of them, and a step takes one fathom.
-- The brief doesn't say whether a rope can knot on itself. Here it can't: only the posts hold it.
-- The brief doesn't say whether the known answer should be the shortest. Here it is in every field
-  but 9, where it takes 32 fathoms and 30 will do. Using that would cut the rope from 48 to 46, and
-  nobody could then beat the bosun.
-- The brief gives no terminal width. Here nothing is wrapped: a very tangled picture can pass 80
-  columns, and so does a term with many windings left, even for the answer to field 12. Should
-  everything fit in 80?
+None.
 
 ## Rules that must always hold
 1. The ship comes free exactly when my recorded windings cancel to nothing. Only neighbors cancel,
@@ -21,8 +13,14 @@
    farmer's terms.
 5. Every field can be won with the rope that I'm given.
 6. A line that's refused leaves my rope as it was.
+7. Well-formed terms are accepted exactly when some route can meet them, and then the bosun's route
+   wins with the rope that I'm given.
+8. Setting terms never changes another field, or loses a win.
 
 ## Other rules
+- The posts stand in a row, and the rope can't knot on itself: only the posts hold it.
+- Field 9 keeps its 32-fathom answer and 48 fathoms of rope, though 30 will do.
+- Nothing is wrapped, so a picture or a line may pass 80 columns.
 - In every field, the ship must stay while all of the posts stand. That's listed as the first term.
 - The rope is half as long again as the known answer, rounded up to an even number of fathoms.
 - Every step takes rope, even one that doubles back or whose winding cancels. Only `undo` and
@@ -34,12 +32,35 @@
 - The picture after a pull that holds is the shortest loop with the windings that are left. So it
   may pass south of a hole that the rope went north of.
 - Any field can be played at any time. Sailing to another drops the rope that was laid, but choosing
-  the same one keeps it. `next` goes round to the next field that hasn't been won, or shows the
-  logbook if there's none.
+  the same one keeps it. `next` goes round to the next of the twelve that hasn't been won, or from a
+  player's own field to the lowest. It shows the logbook if there's none.
 - The logbook keeps the shortest win in each field, even after a hint or the answer. Nothing is
   saved between runs.
 - Capitals and commas make no difference, so `a` is `A` and not `A'`. An empty line is `look`.
 - Any word that's spelled with just the letters of moves is read as moves, such as `new`, or the
-  `and` in `A and B`. Only `pull` skips `and`.
+  `and` in `A and B`. Only `pull` and `terms` skip `and`.
 - The game exits with 0 at `quit` or the end of its input, and with 2 for an unknown argument or
   input that can't be read.
+
+## Rules for a player's own fields
+- `terms` takes a number of posts, `free` and its groups, and then optionally `stay` and its groups.
+  `or` separates groups. Each is read as `pull` reads posts, and names at least one. Pulls that
+  aren't listed aren't judged.
+- Refused terms change nothing, and get the first of these reasons that applies:
+  1. The line has any other form. That includes a letter after D, and a number such as `2.5`.
+  2. The number is outside 1 to 4, even if it's negative or has any number of digits.
+  3. A post is beyond that number. The westernmost is named.
+  4. A stay group has all of the field's posts.
+  5. A stay group includes all of a free group. The first such free group as typed is shown, with
+     its first such stay group.
+- Accepted terms become field 13, then 14 and so on, and the ship sails there. The terms are "Pull
+  nothing", the free groups and then the stay groups, as typed, each once.
+- The same number and groups as an earlier field of the player's, in any order, just sail to it, as
+  `field` would. Terms that match one of the twelve do make a new field.
+- The bosun's route is a shortest one that meets the terms, and is ready within a second. Of those,
+  it has the fewest windings, and then comes first in the order A, A', B, B' and so on. `hint` gives
+  its count of windings, and the first.
+- `fields` lists these fields after the twelve, named by their terms, as in `3 free A or BC stay B`.
+  A wrong number after `field` is told the highest that exists.
+- They're no part of the voyage. The twelve still say "of 12" and alone complete it, and the reply
+  to a win in a player's own field ends at the MOORED line.
