@@ -11,6 +11,14 @@ pub fn Term.is_met_by(self, route: Route) -> Bool {
   comes_free(route.windings, @pulled) == @must_come_free
 }
 
+// The first term in every field is that the rope holds while all of the posts stand.
+pub fn list_terms(freeing: [List<Post>], holding: [List<Post>]) -> List<Term> {
+  var terms: List<Term> = [Term { pulled: [], must_come_free: false }]
+  for pulled in freeing { terms.push(Term { pulled, must_come_free: true }) }
+  for pulled in holding { terms.push(Term { pulled, must_come_free: false }) }
+  terms
+}
+
 pub type Field {
   pub readonly terms: List<Term>,
   pub readonly rope: Int,
@@ -45,7 +53,12 @@ pub fn Field.new(post_count: PostCount, terms: [Term], moves: [Move]) -> Field? 
   }
 
   answer.go_home()
-  if not terms.all(term => term.is_met_by(answer)) { return none }
+  Field.answered_by(terms, answer)
+}
+
+// Returns none unless the route is an answer.
+pub fn Field.answered_by(terms: [Term], answer: Route) -> Field? {
+  if not (answer.is_home() and terms.all(term => term.is_met_by(answer))) { return none }
 
   // Half as much again leaves room for other answers. A loop's length is always even.
   rope = answer.length() + (answer.length() / 2).round_up(2)

@@ -1,20 +1,15 @@
 // The fields that the ship visits, from the easiest to the hardest.
 import ./commands { read_moves }
-import ./field { Field, Term }
+import ./field { Field, list_terms }
 import ./route { PostCount }
 import ./windings { Post }
 
 pub data Stop { name: Text, farmer_says: Text, hint: Text, field: Field }
 
-// This is worked out as the program is built, so a wrong answer stops the build. The first term in
-// every field is that the rope holds while all of the posts stand.
+// This is worked out as the program is built, so a wrong answer stops the build.
 fn field(posts: PostCount, frees: [List<Post>], holds: [List<Post>], answer: Str) -> Field {
-  var terms: List<Term> = [Term { pulled: [], must_come_free: false }]
-  for pulled in frees { terms.push(Term { pulled, must_come_free: true }) }
-  for pulled in holds { terms.push(Term { pulled, must_come_free: false }) }
-
   moves = read_moves(answer) else panic("an answer is written as moves")
-  Field.new(posts, terms, moves) else panic("a field's answer meets its terms")
+  Field.new(posts, list_terms(frees, holds), moves) else panic("a field's answer meets its terms")
 }
 
 pub const stops: List<Stop> = [

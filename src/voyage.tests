@@ -1,3 +1,4 @@
+import ./field { Term }
 import ./route { Route, loop_through }
 import ./windings { comes_free }
 
