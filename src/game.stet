@@ -6,20 +6,22 @@ import ./commands { Command, read_command }
 import ./field { wins }
 import ./route { MoveError, Route, Step, after_moves, stays_in_field }
 import ./view
-import ./voyage { stops }
+import ./voyage { Stop, stops }
 
 type NoSuchField {}
 
 pub type Game {
+  chart: List<Stop>,  // the fields that can be sailed to
   stop: Int,
   attempt: Attempt,
   moorings: List<Route?>,  // the player's shortest win in each field
   pub readonly is_over: Bool = false,
 }
-  claim 0 <= @stop < stops.size and @attempt.field == stops[@stop].field
-  claim @moorings.size == stops.size
+  claim @chart == stops
+  claim 0 <= @stop < @chart.size and @attempt.field == @chart[@stop].field
+  claim @moorings.size == @chart.size
   claim every at, mooring in @moorings {
-    if mooring is some(route) { wins(route, stops[at].field.terms, stops[at].field.rope) }
+    if mooring is some(route) { wins(route, @chart[at].field.terms, @chart[at].field.rope) }
   }
 
   // No win is ever lost, or replaced by a longer one.
@@ -28,12 +30,15 @@ pub type Game {
 pub fn Game.new() -> Game {
   claim every mooring in result.moorings { mooring is none }
 
-  Game { stop: 0, attempt: Attempt.new(stops[0].field), moorings: List.filled(stops.size, none) }
+  moorings: List<Route?> = List.filled(stops.size, none)
+  Game { chart: stops, stop: 0, attempt: Attempt.new(stops[0].field), moorings }
 }
 
-pub fn Game.opening(self) -> Text {
-  "{view.welcome}\n\n{view.help}\n\n{view.scene(@stop, @attempt)}"
-}
+fn Game.scene(self) -> Text { view.scene(@stop, @chart[@stop], @attempt) }
+
+fn Game.logbook(self) -> Text { view.logbook(@chart, @moorings) }
+
+pub fn Game.opening(self) -> Text { "{view.welcome}\n\n{view.help}\n\n{@scene()}" }
 
 // Returns the first field after this one that hasn't been won, going round to the start.
 fn Game.next_stop(self) -> Int? {
@@ -48,13 +53,14 @@ fn Game.next_stop(self) -> Int? {
 }
 
 fn Game.sail_to(edit self, stop: Int) -> Text {
-  require 0 <= stop < stops.size
+  require 0 <= stop < @chart.size
 
   if stop != @stop {
-    self = Game { ..self, stop, attempt: Attempt.new(stops[stop].field) }
+    @stop = stop
+    @attempt = Attempt.new(@chart[stop].field)
   }
 
-  view.scene(@stop, @attempt)
+  @scene()
 }
 
 fn Game.moor(edit self) -> Text {
@@ -95,20 +101,20 @@ fn Game.obey(edit self, command: Command) -> Text {
       return view.pull(@attempt.route, posts)
     }
     :moor => return @moor()
-    :hint => return stops[@stop].hint
+    :hint => return @chart[@stop].hint
     :answer => return view.answer(@attempt.field)
     :next => {
-      stop = @next_stop() else return "{view.logbook(@moorings)}\n{view.voyage_complete}"
+      stop = @next_stop() else return "{@logbook()}\n{view.voyage_complete}"
       return @sail_to(stop)
     }
-    :fields => return view.logbook(@moorings)
+    :fields => return @logbook()
     :field(number) => {
-      if not (1 <= number <= stops.size) { fail NoSuchField {} }
+      if not (1 <= number <= @chart.size) { fail NoSuchField {} }
       return @sail_to(number - 1)
     }
     :undo => @attempt.undo()
     :reset => @attempt.reset()
-    :look => return view.scene(@stop, @attempt)
+    :look => return @scene()
     :help => return view.help
     :quit => {
       @is_over = true
@@ -136,7 +142,7 @@ pub fn Game.respond(edit self, line: Str) -> Text {
       MoveError(:no_such_post(post)) => "This field has no post {post.letter}."
       RopeError(:runs_out) => "The rope is too short for that, so none was laid. Try undo or reset."
       RopeError(:nothing_to_undo) => "There's nothing to undo."
-      NoSuchField(_) => "The fields are numbered from 1 to {stops.size}."
+      NoSuchField(_) => "The fields are numbered from 1 to {@chart.size}."
     }
   }
 }

@@ -41,7 +41,7 @@ spec fn Game.accepts(self, command: Command) -> Bool {
       stays_in_field(laid, post_count) and laid.size <= @attempt.field.rope
     }
     :pull(posts) => every post in posts { Int(post) < post_count }
-    :field(number) => 1 <= number <= stops.size
+    :field(number) => 1 <= number <= @chart.size
     :undo => @attempt.earlier.size > 0
     :moor | :hint | :answer | :next | :fields | :reset | :look | :help | :quit => true
   }

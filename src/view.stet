@@ -3,7 +3,7 @@ import ./attempt { Attempt, Verdict }
 import ./field { Field, Term }
 import ./picture
 import ./route { Route, loop_through }
-import ./voyage { stops }
+import ./voyage { Stop, stops }
 import ./windings { Post, Winding, cancel, comes_free, find_pair, frees, labels, without }
 
 pub const welcome = """
@@ -59,10 +59,10 @@ pub fn progress(attempt: Attempt) -> Text {
     """
 }
 
-pub fn scene(stop: Int, attempt: Attempt) -> Text {
+pub fn scene(at: Int, stop: Stop, attempt: Attempt) -> Text {
   """
-    Field {stop + 1} of {stops.size}: {stops[stop].name}
-    "{stops[stop].farmer_says}"
+    Field {at + 1} of {stops.size}: {stop.name}
+    "{stop.farmer_says}"
     {attempt.field.terms.map(term => "  {term_text(term)}").join("\n")}
 
     {progress(attempt)}
@@ -146,9 +146,9 @@ pub fn verdict(field: Field, judged: Verdict) -> Text {
   }
 }
 
-pub fn logbook(moorings: [Route?]) -> Text {
+pub fn logbook(chart: [Stop], moorings: [Route?]) -> Text {
   var lines = List<Text>()
-  for at, stop in stops {
+  for at, stop in chart {
     note = if moorings[at] is some(route) {
       "moored with {route.length()} fathoms (the bosun: {stop.field.answer.length()})"
     } else {
