@@ -1,5 +1,6 @@
 // Reads the lines that a player types. Capitals make no difference.
-import ./route { Move, Step }
+import ./proposal { Proposal }
+import ./route { Move, PostCount, Step }
 import ./windings { Post, Winding }
 
 pub type Command =
@@ -11,11 +12,15 @@ pub type Command =
   | next
   | fields
   | field(Int)
+  | terms(Proposal)
+  | bad_terms(TermsMistake)
   | undo
   | reset
   | look
   | help
   | quit
+
+pub type TermsMistake = wrong_form | wrong_post_count
 
 // No command's name may be spelled with just the letters of moves, as "new" is.
 pub fn read_command(line: Str) -> Command? {
@@ -27,6 +32,7 @@ pub fn read_command(line: Str) -> Command? {
     ["next"] => :next
     ["fields"] | ["field"] => :fields
     ["field", number] => :field(try number.to_int())
+    ["terms", ..] => read_terms(text.words().list()[1..]) else :bad_terms(:wrong_form)
     ["hint"] => :hint
     ["answer"] => :answer
     ["undo"] => :undo
@@ -45,6 +51,35 @@ fn read_posts(words: [Str]) -> List<Post>? {
   }
 
   Post.all.filter(post => named.has(post))
+}
+
+// Reads terms such as "3 free a or b c stay b". Returns none if they have any other form.
+fn read_terms(words: [Str]) -> Command? {
+  [number, "free", ..] = words else return none
+  (freeing, holding) = match words[2..].split_where(word => word == "stay") {
+    [free] => (try read_groups(free), List<List<Post>>())
+    [free, stay] => (try read_groups(free), try read_groups(stay))
+    else => return none
+  }
+
+  count = number.parse_int() catch e {
+    return if e is :malformed { none } else { :bad_terms(:wrong_post_count) }
+  }
+
+  post_count = PostCount.of(count) else return :bad_terms(:wrong_post_count)
+  :terms(Proposal { post_count, freeing, holding })
+}
+
+// Reads groups of posts such as "a or b c". Returns each once, in the order that they first come.
+fn read_groups(words: [Str]) -> List<List<Post>>? {
+  var groups = List<List<Post>>()
+  for part in words.split_where(word => word == "or") {
+    group = try read_posts(part)
+    if group.is_empty() { return none }
+    groups.push_unique(group)
+  }
+
+  groups
 }
 
 // Reads moves such as "north e e s", "nees" or "A B A' B'".

@@ -68,3 +68,54 @@ test "a line of moves is read whole and in order" (first: Move, others: List<Mov
 }
 
 test "no text makes the reader panic" (text: Text) { _ = read_command(text) }
+
+expect read_command("Terms 3, free C and B or a or BC stay b or b")
+  == :terms(Proposal { post_count: 3, freeing: [[:b, :c], [:a]], holding: [[:b]] })
+
+expect read_command("terms 1 free nothing D")
+  == :terms(Proposal { post_count: 1, freeing: [[:d]], holding: [] })
+
+expect read_command("terms3 free A") is none
+
+test "terms of any other form are a mistake, whatever their number" {
+  number = each("3", "5", "99999999999999999999")
+  rest = each(
+    "",
+    "A",
+    "free",
+    "stay A",
+    "stay B free A",
+    "free stay A",
+    "free or A",
+    "free A or",
+    "free A or or B",
+    "free A or and",
+    "free nothing",
+    "free A'",
+    "free E",
+    "free A stay",
+    "free A stay nothing",
+    "free A stay B or",
+    "free A stay B stay C",
+    "free A free B",
+  )
+
+  expect read_command("terms {number} {rest}") == :bad_terms(:wrong_form)
+}
+
+test "terms start with one whole number" {
+  number = each("", "three", "2.5", "-", "3 3", "stay", "free", "99999999999999999999x")
+  expect read_command("terms {number} free A") == :bad_terms(:wrong_form)
+}
+
+test "a number outside 1 to 4 is its own mistake, however long it is" {
+  number = each("0", "5", "-1", "99999999999999999999", "-99999999999999999999")
+  expect read_command("terms {number} free A") == :bad_terms(:wrong_post_count)
+}
+
+type Word = terms | free | stay | separator | number | post
+
+test "no order of the words of terms makes the reader panic" (words: List<Word>) {
+  line = words.map(word => ["terms", "free", "stay", "or", "3", "A"][Int(word)]).join(" ")
+  expect read_command("{each("terms", "terms 3 free A")} {line}") is some(:terms(_) | :bad_terms(_))
+}

@@ -67,6 +67,13 @@ pub fn Field.answered_by(terms: [Term], answer: Route) -> Field? {
 
 pub fn Field.post_count(self) -> PostCount { @answer.post_count }
 
+// The terms may be in any order.
+pub fn Field.is_like(self, other: Field) -> Bool {
+  @post_count() == other.post_count()
+    and @terms.all(term => other.terms.has(term))
+    and other.terms.all(term => @terms.has(term))
+}
+
 pub fn Field.is_won_by(self, route: Route) -> Bool {
   claim result == wins(route, @terms, @rope)
 

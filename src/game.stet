@@ -2,8 +2,9 @@
 part game_rules
 
 import ./attempt { Attempt, RopeError }
-import ./commands { Command, read_command }
+import ./commands { Command, TermsMistake, read_command }
 import ./field { wins }
+import ./proposal { Proposal, TermsError }
 import ./route { MoveError, Route, Step, after_moves, stays_in_field }
 import ./view
 import ./voyage { Stop, stops }
@@ -11,13 +12,13 @@ import ./voyage { Stop, stops }
 type NoSuchField {}
 
 pub type Game {
-  chart: List<Stop>,  // the fields that can be sailed to
+  chart: List<Stop>,  // the voyage's fields, and then the player's own
   stop: Int,
   attempt: Attempt,
   moorings: List<Route?>,  // the player's shortest win in each field
   pub readonly is_over: Bool = false,
 }
-  claim @chart == stops
+  claim stops.is_prefix_of(@chart)
   claim 0 <= @stop < @chart.size and @attempt.field == @chart[@stop].field
   claim @moorings.size == @chart.size
   claim every at, mooring in @moorings {
@@ -40,12 +41,15 @@ fn Game.logbook(self) -> Text { view.logbook(@chart, @moorings) }
 
 pub fn Game.opening(self) -> Text { "{view.welcome}\n\n{view.help}\n\n{@scene()}" }
 
-// Returns the first field after this one that hasn't been won, going round to the start.
+fn Game.is_in_own_field(self) -> Bool { @stop >= stops.size }
+
+// Returns the voyage's first field after this one that hasn't been won, going round to the start.
 fn Game.next_stop(self) -> Int? {
   claim if result is some(stop) { @is_next(stop) } else { @has_won_all() }
 
-  for ahead in 1..=stops.size {
-    stop = (@stop + ahead) % stops.size
+  start = if @is_in_own_field() { 0 } else { @stop + 1 }
+  for ahead in 0..stops.size {
+    stop = (start + ahead) % stops.size
     if @moorings[stop] is none { return stop }
   }
 
@@ -63,14 +67,25 @@ fn Game.sail_to(edit self, stop: Int) -> Text {
   @scene()
 }
 
+fn Game.set_terms(edit self, proposal: Proposal) -> Text {
+  stop = proposal.stop()
+  if @chart[stops.size..].find_where(own => own.field.is_like(stop.field)) is some(at) {
+    return @sail_to(stops.size + at)
+  }
+
+  @chart.push(stop)
+  @moorings.push(none)
+  @sail_to(@chart.size - 1)
+}
+
 fn Game.moor(edit self) -> Text {
   claim if (old @attempt).moor() is :won(_) { @moorings[@stop] is not none }
   claim @has_logged(old self)
 
-  // The reply reports the verdict, and a win ends the voyage exactly when every field has been won.
+  // The reply reports the verdict, and a win on the voyage ends it exactly when all of it is won.
   spec judged = (old @attempt).moor()
   spec told = view.verdict((old @attempt).field, judged)
-  claim if judged is :won(_) {
+  claim if judged is :won(_) and @stop < stops.size {
     result == "{told}\n{if @has_won_all() { view.voyage_complete } else { view.sail_on }}"
   } else {
     result == told
@@ -81,6 +96,7 @@ fn Game.moor(edit self) -> Text {
   :won(route) = verdict else return report
   is_beaten = @moorings[@stop] is some(best) and best.length() <= route.length()
   if not is_beaten { @moorings[@stop] = route }
+  if @is_in_own_field() { return report }
   "{report}\n{if @next_stop() is none { view.voyage_complete } else { view.sail_on }}"
 }
 
@@ -112,6 +128,8 @@ fn Game.obey(edit self, command: Command) -> Text {
       if not (1 <= number <= @chart.size) { fail NoSuchField {} }
       return @sail_to(number - 1)
     }
+    :terms(proposal) => return @set_terms(proposal)
+    :bad_terms(mistake) => fail mistake
     :undo => @attempt.undo()
     :reset => @attempt.reset()
     :look => return @scene()
@@ -142,6 +160,11 @@ pub fn Game.respond(edit self, line: Str) -> Text {
       MoveError(:no_such_post(post)) => "This field has no post {post.letter}."
       RopeError(:runs_out) => "The rope is too short for that, so none was laid. Try undo or reset."
       RopeError(:nothing_to_undo) => "There's nothing to undo."
+      TermsMistake(:wrong_form) => "Set terms like this: terms 3 free A or B C stay B"
+      TermsMistake(:wrong_post_count) => "A field has from 1 to 4 posts."
+      TermsError(:no_such_post(post)) => "That field would have no post {post.letter}."
+      TermsError(:every_post_pulled) => "No rope holds once every post is pulled."
+      TermsError(:clash(freeing, holding)) => view.clash(freeing, holding)
       NoSuchField(_) => "The fields are numbered from 1 to {@chart.size}."
     }
   }

@@ -2,7 +2,7 @@
 part of game
 
 spec fn keeps_wins(before: [Route?], after: [Route?]) -> Bool {
-  after.size == before.size and every at, mooring in before {
+  after.size >= before.size and every at, mooring in before {
     if mooring is some(best) {
       after[at] is some(kept) and kept.steps.size <= best.steps.size
     }
@@ -18,18 +18,20 @@ spec fn Game.has_logged(self, before: Game) -> Bool {
     and @moorings == before.moorings.with_item_at(before.stop, kept)
 }
 
+// The player's own fields are no part of the voyage.
 spec fn Game.has_won_all(self) -> Bool {
-  every mooring in @moorings { mooring is not none }
+  every at in 0..stops.size { @moorings[at] is not none }
 }
 
 // How many fields lie between this one and that, going forward and round to the start.
 spec fn Game.fields_before(self, stop: Int) -> Int {
-  if stop > @stop { stop - @stop - 1 } else { stop + @moorings.size - @stop - 1 }
+  if @stop >= stops.size { return stop }
+  if stop > @stop { stop - @stop - 1 } else { stop + stops.size - @stop - 1 }
 }
 
 spec fn Game.is_next(self, stop: Int) -> Bool {
-  0 <= stop < @moorings.size and @moorings[stop] is none and every at, mooring in @moorings {
-    if mooring is none { @fields_before(stop) <= @fields_before(at) }
+  0 <= stop < stops.size and @moorings[stop] is none and every at in 0..stops.size {
+    if @moorings[at] is none { @fields_before(stop) <= @fields_before(at) }
   }
 }
 
@@ -42,6 +44,8 @@ spec fn Game.accepts(self, command: Command) -> Bool {
     }
     :pull(posts) => every post in posts { Int(post) < post_count }
     :field(number) => 1 <= number <= @chart.size
+    :terms(proposal) => proposal.has_its_posts() and not proposal.is_impossible()
+    :bad_terms(_) => false
     :undo => @attempt.earlier.size > 0
     :moor | :hint | :answer | :next | :fields | :reset | :look | :help | :quit => true
   }
@@ -57,14 +61,15 @@ spec fn Game.has_obeyed(self, command: Command, before: Game) -> Bool {
     :field(number) => @stop == number - 1 and @has_sailed(before)
     :next => @has_sailed(before)
       and if before.has_won_all() { @stop == before.stop } else { before.is_next(@stop) }
-    :pull(_) | :moor | :hint | :answer | :fields | :look | :help | :quit =>
+    :terms(_) => @stop >= stops.size and @has_sailed(before)
+    :pull(_) | :bad_terms(_) | :moor | :hint | :answer | :fields | :look | :help | :quit =>
       @stop == before.stop and now == was
   }
 
-  is_logbook_right = if command is :moor {
-    @has_logged(before)
-  } else {
-    @moorings == before.moorings
+  is_logbook_right = match command {
+    :moor => @has_logged(before)
+    :terms(_) => before.moorings.is_prefix_of(@moorings)
+    else => @moorings == before.moorings
   }
 
   is_rope_right and is_logbook_right and @is_over == (before.is_over or command is :quit)

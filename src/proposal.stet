@@ -2,6 +2,7 @@
 import ./bosun
 import ./field { Field, list_terms }
 import ./route { PostCount }
+import ./voyage { Stop }
 import ./windings { Post }
 
 // Each group is some posts that are pulled together.
@@ -12,6 +13,21 @@ pub type TermsError =
   | no_such_post(Post)
   | every_post_pulled
   | clash(freeing: List<Post>, holding: List<Post>)
+
+pub spec fn Proposal.has_its_posts(self) -> Bool {
+  every group in @freeing + @holding {
+    every post in group { Int(post) < @post_count }
+  }
+}
+
+// The ship is to stay after a pull that takes every post, or takes all of a group that frees her.
+pub spec fn Proposal.is_impossible(self) -> Bool {
+  any stay in @holding {
+    (every post in Post.all[..@post_count] { stay.has(post) }) or any free in @freeing {
+      every post in free { stay.has(post) }
+    }
+  }
+}
 
 fn includes(more: [Post], few: [Post]) -> Bool { few.all(post => more.has(post)) }
 
@@ -35,10 +51,27 @@ fn Proposal.refusal(self) -> TermsError? {
   none
 }
 
-pub fn Proposal.field(self) -> Field {
+fn Proposal.field(self) -> Field {
   if @refusal() is some(reason) { fail reason }
 
   terms = list_terms(@freeing, @holding)
   answer = bosun.shortest_route(@post_count, terms) else panic("there's a hitch for any terms")
   Field.answered_by(terms, answer) else panic("the bosun's route meets the terms")
+}
+
+fn written(groups: [List<Post>]) -> Text {
+  groups.map(group => group.map(post => post.letter).join("")).join(" or ")
+}
+
+pub fn Proposal.stop(self) -> Stop {
+  field = @field()
+  stay = if @holding.is_empty() { "" } else { " stay {written(@holding)}" }
+  windings = field.answer.windings
+  count = windings.size.with_noun("winding", "windings")
+  Stop {
+    name: "{@post_count} free {written(@freeing)}{stay}",
+    farmer_says: "Your field, your terms. Now meet them.",
+    hint: "The bosun's route has {count}, and starts with {windings[0].label()}.",
+    field,
+  }
 }

@@ -23,6 +23,7 @@ pub const help = """
   look       show the terms and the field again
   hint       ask the bosun for advice, or use answer to see a winning route
   fields     list the fields. To sail, use next, or a number as in field 3
+  terms      set a field of your own, as in terms 3 free A or B C stay B
   help       show this list, or use quit to leave
 
   A line can hold many moves, such as "n e s" or "A B'". Passing north of a post
@@ -39,6 +40,14 @@ fn post_names(posts: [Post]) -> Text {
 fn term_text(term: Term) -> Text {
   outcome = if term.must_come_free { "come free" } else { "stay" }
   "Pull {post_names(term.pulled)}: the ship must {outcome}."
+}
+
+pub fn clash(freeing: [Post], holding: [Post]) -> Text {
+  """
+    No rope can meet both of these terms:
+      {term_text(Term { pulled: freeing, must_come_free: true })}
+      {term_text(Term { pulled: holding, must_come_free: false })}
+    """
 }
 
 pub fn progress(attempt: Attempt) -> Text {
@@ -60,8 +69,9 @@ pub fn progress(attempt: Attempt) -> Text {
 }
 
 pub fn scene(at: Int, stop: Stop, attempt: Attempt) -> Text {
+  title = if at < stops.size { " of {stops.size}: {stop.name}" } else { ": Your Own Terms" }
   """
-    Field {at + 1} of {stops.size}: {stop.name}
+    Field {at + 1}{title}
     "{stop.farmer_says}"
     {attempt.field.terms.map(term => "  {term_text(term)}").join("\n")}
 
@@ -155,7 +165,7 @@ pub fn logbook(chart: [Stop], moorings: [Route?]) -> Text {
       ""
     }
 
-    lines.push("{"{at + 1}".pad_start(3)}  {stop.name.pad_end(24)}{note}".trim_end())
+    lines.push("{"{at + 1}".pad_start(3)}  {stop.name.pad_end(22)}  {note}".trim_end())
   }
 
   lines.join("\n")
