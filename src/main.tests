@@ -36,3 +36,18 @@ test "the game takes no arguments" with scenarios {
     expect run_command("--help").stdout.contains("usage")
   })
 }
+
+// Each file is a session after the opening, with "> " before what the player types.
+const sessions = embed "sessions/"
+
+test "sessions in a player's own fields go as they're written" with scenarios {
+  (_, bytes) = sessions[each(0..sessions.size)]
+  lines = (bytes.utf8() else panic("a session is text")).lines()
+  typed = lines.filter_map(line => line.strip_prefix("> "))
+  replies = lines.filter(line => not line.starts_with("> "))
+  with_game(() => {
+    run = run_command("", input: typed.join("\n"))
+    expect run.exit_code == 0
+    expect run.stdout == "{Game.new().opening()}\n\n{replies.join("\n")}\n\n"
+  })
+}

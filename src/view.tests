@@ -29,3 +29,9 @@ test "the pairs that are shown end in what the judge finds" (windings: List<Wind
   expect lines.last() == labels(cancel(windings))
   expect 2 * (lines.size - 1) == windings.size - cancel(windings).size
 }
+
+test "the help lists terms after fields" {
+  at = help.lines().find_where(line => line.starts_with("fields ")) else panic("fields is listed")
+  expect help.lines()[at + 1]
+    == "terms      set a field of your own, as in terms 3 free A or B C stay B"
+}
