@@ -1,0 +1,146 @@
+// These tests type generated terms into the game, and check the replies against a plain model that
+// was written from the rules in NOTES.md. Here a group has a bit for each post.
+import ./game { Game }
+
+type Group = Int where 1 <= it <= 15
+type Number = Int where 0 <= it <= 5
+data Typed { number: Number, first: Group, free: List<Group>, stay: List<Group> }
+
+fn letters(group: Int) -> List<Text> {
+  ["A", "B", "C", "D"].filter(letter => (group & (1 << (letter[0] - 'A'))) != 0).map(it => "{it}")
+}
+
+fn spelled(groups: [Int]) -> Text { groups.map(group => letters(group).join("")).join(" or ") }
+
+fn demand(group: Int, outcome: Str) -> Text {
+  names = match letters(group) {
+    [] => "nothing"
+    [a] => a
+    [a, b] => "{a} and {b}"
+    [a, b, c] => "{a}, {b} and {c}"
+    else => "A, B, C and D"
+  }
+
+  "  Pull {names}: the ship must {outcome}."
+}
+
+data Own { number: Int, free: List<Int>, stay: List<Int> }
+
+fn Own.name(self) -> Text {
+  "{@number} free {spelled(@free)}{if @stay.is_empty() { "" } else { " stay {spelled(@stay)}" }}"
+}
+
+fn Own.refusal(self) -> Text? {
+  if not (1 <= @number <= 4) { return "A field has from 1 to 4 posts." }
+  for post in @number..4 {
+    if (@free + @stay).any(group => (group & (1 << post)) != 0) {
+      return "That field would have no post {letters(1 << post)[0]}."
+    }
+  }
+
+  if @stay.has((1 << @number) - 1) { return "No rope holds once every post is pulled." }
+  for free in @free {
+    for stay in @stay {
+      if (stay & free) == free {
+        return "No rope can meet both of these terms:\n"
+          + "{demand(free, "come free")}\n{demand(stay, "stay")}"
+      }
+    }
+  }
+
+  none
+}
+
+fn Own.key(self) -> (Int, Set<Int>, Set<Int>) { (@number, Set.of(@free), Set.of(@stay)) }
+
+fn each_once(groups: [Int]) -> List<Int> { Set.of(groups).keys() }
+
+fn Own.heading(self, number: Int) -> Text {
+  terms = [demand(0, "stay")]
+    + each_once(@free).map(group => demand(group, "come free"))
+    + each_once(@stay).map(group => demand(group, "stay"))
+
+  "Field {number}: Your Own Terms\n\"Your field, your terms. Now meet them.\"\n{terms.join("\n")}\n\n"
+}
+
+// Types the answer that the game shows, and returns its length once it has won.
+fn win_by_answer(edit game: Game) -> Int {
+  shown = game.respond("answer")
+  route = shown.lines().last() else panic("the answer is on the last line")
+  windings = route.words().list()
+  count = if windings.size == 1 { "1 winding" } else { "{windings.size} windings" }
+  expect game.respond("hint") == "The bosun's route has {count}, and starts with {windings[0]}."
+
+  _ = game.respond("reset")
+  _ = game.respond(route)
+  verdict = game.respond("moor")
+  (_, some(ending)) = verdict.cut_text("\nMOORED, with ") else panic("the answer wins")
+  length = ending.cut(' ').0.to_int() else panic("a win gives its length")
+  expect ending == "{length} fathoms. The bosun can do no better." and length <= 58
+  length
+}
+
+test "terms are refused, numbered and listed as the model says, and answers win" (
+  lines: List<Typed>,
+) {
+  var game = Game.new(), fields = List<Own>(), book = game.respond("fields")
+  for typed in lines {
+    free = ([typed.first] + typed.free).map(group => Int(group))
+    stay = typed.stay.map(group => Int(group))
+
+    // Stay groups often clash, so each line is tried without them too, and then backward.
+    for own in [
+      Own { number: typed.number, free, stay },
+      Own { number: typed.number, free, stay: [] },
+      Own { number: typed.number, free: free.reversed(), stay: stay.reversed() },
+    ] {
+      before = game
+      reply = game.respond("terms {own.name()}")
+      if own.refusal() is some(reason) {
+        expect reply == reason and game == before
+      } else if fields.find_where(earlier => earlier.key() == own.key()) is some(at) {
+        var sailed = copy before
+        expect reply == sailed.respond("field {13 + at}") and game == sailed
+        expect reply.starts_with(fields[at].heading(13 + at))
+      } else {
+        fields.push(own)
+        number = 12 + fields.size
+        expect reply.starts_with(own.heading(number))
+
+        length = win_by_answer(edit game)
+        name = Own { ..own, free: each_once(own.free), stay: each_once(own.stay) }.name()
+        book.add("\n{"{number}".pad_start(3)}  {name.pad_end(22)}  ")
+        book.add("moored with {length} fathoms (the bosun: {length})")
+      }
+
+      expect game.respond("fields") == book
+    }
+  }
+}
+
+// Returns each way to choose groups so that none includes another, and the way that chooses none.
+fn choices_of_groups(number: Int) -> List<List<Int>> {
+  var choices: List<List<Int>> = [[]]
+  for group in 1..(1 << number) {
+    apart = choices.filter(choice => choice.all(chosen => (group & chosen) != chosen))
+    choices.append(apart.map(choice => choice + [group]))
+  }
+
+  choices
+}
+
+test "whichever groups are to free the ship, every other pull can be made to hold her" {
+  var game = Game.new(), count = 0
+  for number in 1..=4 {
+    for free in choices_of_groups(number)[1..] {
+      all = List.filled_by((1 << number) - 1, at => at + 1)
+      stay = all.filter(group => free.all(chosen => (group & chosen) != chosen))
+      own = Own { number, free, stay }
+      count += 1
+      expect game.respond("terms {own.name()}").starts_with(own.heading(12 + count))
+      _ = win_by_answer(edit game)
+    }
+  }
+
+  expect count == 1 + 4 + 18 + 166
+}
