@@ -10,12 +10,29 @@ printf '%s\n' 'field 3' "A B A' B'" 'pull A' moor | "$PROGRAM" > out
 expect_text 'The ship comes free.'
 expect_text 'MOORED, with 14 fathoms.'
 
-# These make the widest picture and the tallest, with all of the longest rope.
+# These make the widest picture and the tallest, with the voyage's longest rope and a player's.
+hardest='terms 4 free AB or AC or AD or BC or BD or CD stay A or B or C or D'
 for pair in ns ew; do
   { echo 'field 12'; yes $pair | head -n 41 | tr -d '\n'; printf '\npull\nmoor\n'; } | "$PROGRAM" > out
   expect_text '82 of 82 fathoms'
   expect_text 'The farmer says no.'
+
+  { echo "$hardest"; yes $pair | head -n 44 | tr -d '\n'; printf '\npull\nmoor\n'; } | "$PROGRAM" > out
+  expect_text '88 of 88 fathoms'
+  expect_text 'The farmer says no.'
 done
+
+# The bosun's longest route is ready within a second.
+printf '%s\n' "$hardest" answer | timeout 1 "$PROGRAM" > out
+expect_text "The bosun's route takes 58 fathoms."
+
+# Terms can repeat their groups a million times.
+{
+  printf 'terms 3 free A'; yes ' or BC' | head -n 1000000 | tr -d '\n'
+  printf ' stay B'; yes ' or C' | head -n 1000000 | tr -d '\n'
+  printf '\nfields\n'
+} | "$PROGRAM" > out
+expect_text ' 13  3 free A or BC stay B or C'
 
 # The game goes on after bytes that aren't text, and after a route of ten million steps.
 { printf '\377\000\n'; yes ns | head -n 5000000 | tr -d '\n'; printf '\nA\n'; } | "$PROGRAM" > out
