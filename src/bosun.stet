@@ -3,14 +3,20 @@
 // A rope on four posts can behave in only 166 ways, going by which pulls free it. hitches.txt has
 // the shortest route for each of them, from the shortest of all to the longest, so the first one
 // that meets some terms is a shortest route for those. slow/shortest.stet finds and checks them.
+part bosun_proofs
+
+import arrays
 import ./commands { read_moves }
-import ./field { Term }
+import ./field { Term, meets }
 import ./route { PostCount, Route }
+import ./windings { Post, comes_free, frees, includes, is_within, pulling_more_never_catches }
 
 const hitches: Str = embed "hitches.txt"
 
 // Returns none if the hitch winds a post that the field doesn't have.
 fn tie(hitch: Str, post_count: PostCount) -> Route? {
+  claim if result is some(route) { route.post_count == post_count and route.is_home() }
+
   var route = Route.new(post_count)
   for move in read_moves(hitch) else panic("a hitch is written as moves") {
     route.make(move) catch _ { return none }
@@ -21,14 +27,27 @@ fn tie(hitch: Str, post_count: PostCount) -> Route? {
 }
 
 // The hitches that can be tied in a field of some size.
-type Book { routes: List<Route> }
+type Book { post_count: PostCount, routes: List<Route>, behaviors: List<Behavior> }
+  claim every route in @routes { route.post_count == @post_count and route.is_home() }
+  claim @behaviors.size == @routes.size
+  claim every at, route in @routes { behaves(route, @behaviors[at]) }
+  claim is_complete(@behaviors, @post_count)
 
+// This is worked out as the program is built, so a missing hitch stops the build.
 fn Book.new(post_count: PostCount) -> Book {
-  Book { routes: hitches.lines().filter_map(hitch => tie(hitch, post_count)) }
+  routes = hitches.lines().filter_map(hitch => tie(hitch, post_count))
+  behaviors = routes.map(route => behavior_of(route))
+  if not check_complete(behaviors, post_count) { panic("there's a hitch for every behavior") }
+  Book { post_count, routes, behaviors }
 }
 
 const books: [Book; 4] = [Book.new(1), Book.new(2), Book.new(3), Book.new(4)]
 
 pub fn shortest_route(post_count: PostCount, terms: [Term]) -> Route? {
+  claim (result is not none) == has_hitch_for(post_count, terms)
+  claim if result is some(route) {
+    route.post_count == post_count and route.is_home() and meets(route, terms)
+  }
+
   books[post_count - 1].routes.first_where(route => terms.all(term => term.is_met_by(route)))
 }

@@ -12,7 +12,21 @@ pub fn Term.is_met_by(self, route: Route) -> Bool {
 }
 
 // The first term in every field is that the rope holds while all of the posts stand.
+pub spec fn lists(terms: [Term], freeing: [List<Post>], holding: [List<Post>]) -> Bool {
+  terms.size == 1 + freeing.size + holding.size and every at, term in terms {
+    if at == 0 {
+      term.pulled.size == 0 and not term.must_come_free
+    } else if at <= freeing.size {
+      term.pulled == freeing[at - 1] and term.must_come_free
+    } else {
+      term.pulled == holding[at - 1 - freeing.size] and not term.must_come_free
+    }
+  }
+}
+
 pub fn list_terms(freeing: [List<Post>], holding: [List<Post>]) -> List<Term> {
+  claim lists(result, freeing, holding)
+
   var terms: List<Term> = [Term { pulled: [], must_come_free: false }]
   for pulled in freeing { terms.push(Term { pulled, must_come_free: true }) }
   for pulled in holding { terms.push(Term { pulled, must_come_free: false }) }
@@ -37,6 +51,10 @@ pub spec fn wins(route: Route, terms: [Term], rope: Int) -> Bool {
     and every term in terms { frees(route.windings, term.pulled) == term.must_come_free }
 }
 
+pub spec fn meets(route: Route, terms: [Term]) -> Bool {
+  every term in terms { frees(route.windings, term.pulled) == term.must_come_free }
+}
+
 // Returns none unless the moves are an answer. They don't have to end at the ship.
 pub fn Field.new(post_count: PostCount, terms: [Term], moves: [Move]) -> Field? {
   claim if result is some(field) {
@@ -58,6 +76,9 @@ pub fn Field.new(post_count: PostCount, terms: [Term], moves: [Move]) -> Field? 
 
 // Returns none unless the route is an answer.
 pub fn Field.answered_by(terms: [Term], answer: Route) -> Field? {
+  claim (result is not none) == (answer.is_home() and meets(answer, terms))
+  claim if result is some(field) { field.terms == terms and field.answer == answer }
+
   if not (answer.is_home() and terms.all(term => term.is_met_by(answer))) { return none }
 
   // Half as much again leaves room for other answers. A loop's length is always even.
@@ -67,8 +88,16 @@ pub fn Field.answered_by(terms: [Term], answer: Route) -> Field? {
 
 pub fn Field.post_count(self) -> PostCount { @answer.post_count }
 
-// The terms may be in any order.
+// The fields have the same posts and the same terms, in any order.
+pub spec fn are_alike(a: Field, b: Field) -> Bool {
+  a.answer.post_count == b.answer.post_count
+    and (every term in a.terms { b.terms.has(term) })
+    and every term in b.terms { a.terms.has(term) }
+}
+
 pub fn Field.is_like(self, other: Field) -> Bool {
+  claim result == are_alike(self, other)
+
   @post_count() == other.post_count()
     and @terms.all(term => other.terms.has(term))
     and other.terms.all(term => @terms.has(term))

@@ -3,7 +3,7 @@ part game_rules
 
 import ./attempt { Attempt, RopeError }
 import ./commands { Command, TermsMistake, read_command }
-import ./field { wins }
+import ./field { are_alike, wins }
 import ./proposal { Proposal, TermsError }
 import ./route { MoveError, Route, Step, after_moves, stays_in_field }
 import ./view
@@ -24,6 +24,14 @@ pub type Game {
   claim every at, mooring in @moorings {
     if mooring is some(route) { wins(route, @chart[at].field.terms, @chart[at].field.rope) }
   }
+
+  // The same terms make no second field.
+  claim every later in stops.size..@chart.size {
+    every earlier in stops.size..later { not are_alike(@chart[earlier].field, @chart[later].field) }
+  }
+
+  // No field is ever changed or taken away.
+  claim every method { (old @chart).is_prefix_of(@chart) }
 
   // No win is ever lost, or replaced by a longer one.
   claim every method { keeps_wins(old @moorings, @moorings) }
@@ -68,6 +76,10 @@ fn Game.sail_to(edit self, stop: Int) -> Text {
 }
 
 fn Game.set_terms(edit self, proposal: Proposal) -> Text {
+  claim succeeds == proposal.is_acceptable()
+  claim if fails { self == old self }
+  claim if succeeds { @has_obeyed(:terms(proposal), old self) }
+
   stop = proposal.stop()
   if @chart[stops.size..].find_where(own => own.field.is_like(stop.field)) is some(at) {
     return @sail_to(stops.size + at)

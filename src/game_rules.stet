@@ -44,7 +44,7 @@ spec fn Game.accepts(self, command: Command) -> Bool {
     }
     :pull(posts) => every post in posts { Int(post) < post_count }
     :field(number) => 1 <= number <= @chart.size
-    :terms(proposal) => proposal.has_its_posts() and not proposal.is_impossible()
+    :terms(proposal) => proposal.is_acceptable()
     :bad_terms(_) => false
     :undo => @attempt.earlier.size > 0
     :moor | :hint | :answer | :next | :fields | :reset | :look | :help | :quit => true
@@ -61,18 +61,35 @@ spec fn Game.has_obeyed(self, command: Command, before: Game) -> Bool {
     :field(number) => @stop == number - 1 and @has_sailed(before)
     :next => @has_sailed(before)
       and if before.has_won_all() { @stop == before.stop } else { before.is_next(@stop) }
-    :terms(_) => @stop >= stops.size and @has_sailed(before)
+    :terms(proposal) => @has_set(proposal, before) and @has_sailed(before)
     :pull(_) | :bad_terms(_) | :moor | :hint | :answer | :fields | :look | :help | :quit =>
       @stop == before.stop and now == was
   }
 
   is_logbook_right = match command {
-    :moor => @has_logged(before)
-    :terms(_) => before.moorings.is_prefix_of(@moorings)
-    else => @moorings == before.moorings
+    :moor => @chart == before.chart and @has_logged(before)
+    :terms(_) => @has_added_at_most_this_field(before)
+    else => @chart == before.chart and @moorings == before.moorings
   }
 
   is_rope_right and is_logbook_right and @is_over == (before.is_over or command is :quit)
+}
+
+// The ship is in a field of the player's own with these terms. Only one that was already there may
+// list them in another order.
+spec fn Game.has_set(self, proposal: Proposal, before: Game) -> Bool {
+  @stop >= stops.size
+    and proposal.is_asked_by(@attempt.field)
+    and (@stop < before.chart.size or proposal.is_set_in(@attempt.field))
+}
+
+// Every field and win is as it was. If the ship is in a new field, that comes last and is unwon.
+spec fn Game.has_added_at_most_this_field(self, before: Game) -> Bool {
+  if @stop < before.chart.size {
+    return @chart == before.chart and @moorings == before.moorings
+  }
+
+  @chart == before.chart + [@chart[@stop]] and @moorings == before.moorings + [none]
 }
 
 // The route is now these steps, and `undo` would bring back the one before.

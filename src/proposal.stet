@@ -1,9 +1,11 @@
 // Terms that a player sets, and the field that they make.
+part proposal_proofs
+
 import ./bosun
-import ./field { Field, list_terms }
-import ./route { PostCount }
+import ./field { Field, Term, list_terms, lists, meets }
+import ./route { PostCount, Route, winds_only_its_posts }
 import ./voyage { Stop }
-import ./windings { Post }
+import ./windings { Post, frees, includes, is_within, pulling_more_never_catches, standing }
 
 // Each group is some posts that are pulled together.
 pub data Proposal { post_count: PostCount, freeing: List<List<Post>>, holding: List<List<Post>> }
@@ -14,29 +16,14 @@ pub type TermsError =
   | every_post_pulled
   | clash(freeing: List<Post>, holding: List<Post>)
 
-pub spec fn Proposal.has_its_posts(self) -> Bool {
-  every group in @freeing + @holding {
-    every post in group { Int(post) < @post_count }
-  }
-}
-
-// The ship is to stay after a pull that takes every post, or takes all of a group that frees her.
-pub spec fn Proposal.is_impossible(self) -> Bool {
-  any stay in @holding {
-    (every post in Post.all[..@post_count] { stay.has(post) }) or any free in @freeing {
-      every post in free { stay.has(post) }
-    }
-  }
-}
-
-fn includes(more: [Post], few: [Post]) -> Bool { few.all(post => more.has(post)) }
-
 fn Proposal.names(self, post: Post) -> Bool {
   @freeing.any(group => group.has(post)) or @holding.any(group => group.has(post))
 }
 
 // Returns the first reason that there's no field with these terms.
 fn Proposal.refusal(self) -> TermsError? {
+  claim (result is none) == @is_acceptable()
+
   if Post.all[@post_count..].first_where(post => @names(post)) is some(post) {
     return :no_such_post(post)
   }
@@ -52,10 +39,17 @@ fn Proposal.refusal(self) -> TermsError? {
 }
 
 fn Proposal.field(self) -> Field {
+  claim succeeds == @is_acceptable()
+  claim if succeeds { @is_set_in(result) and @is_met_by(result.answer) }
+  claim never panics
+
   if @refusal() is some(reason) { fail reason }
 
   terms = list_terms(@freeing, @holding)
+  proof terms_agree(self, terms)
+  proof bosun.some_hitch_meets(@post_count, @freeing, terms)
   answer = bosun.shortest_route(@post_count, terms) else panic("there's a hitch for any terms")
+  proof listed_terms_are_all(self, terms, answer)
   Field.answered_by(terms, answer) else panic("the bosun's route meets the terms")
 }
 
@@ -64,6 +58,9 @@ fn written(groups: [List<Post>]) -> Text {
 }
 
 pub fn Proposal.stop(self) -> Stop {
+  claim succeeds == @is_acceptable()
+  claim if succeeds { @is_set_in(result.field) and @is_asked_by(result.field) }
+
   field = @field()
   stay = if @holding.is_empty() { "" } else { " stay {written(@holding)}" }
   windings = field.answer.windings

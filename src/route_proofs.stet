@@ -185,3 +185,14 @@ pub proof fn no_loop_is_shorter(other: Route) {
 
   winding_wastes_no_rope([], other.windings, other.steps, other.post_count)
 }
+
+pub proof fn winds_only_its_posts(steps: [Step], post_count: PostCount) {
+  require stays_in_field(steps, post_count)
+  claim every winding in windings_made(steps) { Int(winding.post) < post_count }
+
+  if steps.last() is some(last) {
+    front = steps[..steps.size - 1]
+    one_more_step(front, last, post_count)
+    winds_only_its_posts(front, post_count)
+  }
+}

@@ -23,6 +23,10 @@ pub spec fn frees(rope: [Winding], pulled: [Post]) -> Bool {
   cancels_to_nothing(standing(rope, pulled))
 }
 
+pub spec fn is_within(few: [Post], more: [Post]) -> Bool {
+  every post in few { more.has(post) }
+}
+
 spec fn is_tight(rope: [Winding]) -> Bool {
   every i in 1..rope.size { not are_opposite(rope[i - 1], rope[i]) }
 }

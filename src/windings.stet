@@ -46,6 +46,12 @@ pub fn without(windings: [Winding], pulled: [Post]) -> List<Winding> {
   windings.filter(winding => not pulled.has(winding.post))
 }
 
+pub fn includes(more: [Post], few: [Post]) -> Bool {
+  claim result == is_within(few, more)
+
+  few.all(post => more.has(post))
+}
+
 pub fn comes_free(windings: [Winding], pulled: [Post]) -> Bool {
   claim result == frees(windings, pulled)
 
