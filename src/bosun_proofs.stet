@@ -115,12 +115,11 @@ pub proof fn some_hitch_meets(post_count: PostCount, groups: [List<Post>], terms
     route = book.routes[at]
     prove behaves(route, freed_by(groups))
     prove every term in terms { frees(route.windings, term.pulled) == term.must_come_free } by {
+      // Each of these pulls includes the other, so both free the ship or neither does.
       twin = pulls[place_of(term.pulled)]
       pulling_more_never_catches(route.windings, twin, term.pulled)
       pulling_more_never_catches(route.windings, term.pulled, twin)
       prove includes_any(twin, groups) == includes_any(term.pulled, groups)
     }
-
-    prove meets(route, terms)
   }
 }

@@ -46,7 +46,6 @@ fn Proposal.field(self) -> Field {
   if @refusal() is some(reason) { fail reason }
 
   terms = list_terms(@freeing, @holding)
-  proof terms_agree(self, terms)
   proof bosun.some_hitch_meets(@post_count, @freeing, terms)
   answer = bosun.shortest_route(@post_count, terms) else panic("there's a hitch for any terms")
   proof listed_terms_are_all(self, terms, answer)

@@ -51,7 +51,6 @@ pub proof fn terms_that_can_be_met_are_accepted(proposal: Proposal, route: Route
   winds_only_its_posts(route.steps, route.post_count)
   prove every stay in proposal.holding { not is_within(Post.all[..proposal.post_count], stay) } by {
     if is_within(Post.all[..proposal.post_count], stay) {
-      prove every winding in route.windings { stay.has(winding.post) }
       prove standing(route.windings, stay).size == 0
     }
   }
@@ -63,26 +62,10 @@ pub proof fn terms_that_can_be_met_are_accepted(proposal: Proposal, route: Route
   }
 }
 
-// Terms that are accepted ask for the ship to come free just when a free group is among those
-// pulled.
-proof fn terms_agree(proposal: Proposal, terms: [Term]) {
-  require proposal.is_acceptable(), lists(terms, proposal.freeing, proposal.holding)
-  claim every term in terms {
-    term.must_come_free == bosun.includes_any(term.pulled, proposal.freeing)
-  }
-}
-
 proof fn listed_terms_are_all(proposal: Proposal, terms: [Term], route: Route) {
   require lists(terms, proposal.freeing, proposal.holding), meets(route, terms)
   require route.post_count == proposal.post_count
   claim proposal.is_met_by(route)
 
   prove terms[0].pulled == []
-  prove every at, group in proposal.freeing { frees(route.windings, group) } by {
-    prove terms[1 + at].pulled == group
-  }
-
-  prove every at, group in proposal.holding { not frees(route.windings, group) } by {
-    prove terms[1 + proposal.freeing.size + at].pulled == group
-  }
 }

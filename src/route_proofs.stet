@@ -192,7 +192,6 @@ pub proof fn winds_only_its_posts(steps: [Step], post_count: PostCount) {
 
   if steps.last() is some(last) {
     front = steps[..steps.size - 1]
-    one_more_step(front, last, post_count)
     winds_only_its_posts(front, post_count)
   }
 }
