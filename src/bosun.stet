@@ -5,7 +5,6 @@
 // that meets some terms is a shortest route for those. slow/shortest.stet finds and checks them.
 part bosun_proofs
 
-import arrays
 import ./commands { read_moves }
 import ./field { Term, meets }
 import ./route { PostCount, Route }

@@ -40,9 +40,9 @@ pub spec fn is_group(posts: [Post], post_count: Int) -> Bool {
 }
 
 // A behavior says whether each of the pulls frees the ship.
-type Behavior = [Bool; 16]
+type Behavior = List<Bool> where it.size == 16
 
-const never_free: Behavior = [false; 16]
+const never_free: Behavior = List.filled(16, false)
 
 spec fn behaves(route: Route, behavior: Behavior) -> Bool {
   every at in 0..16 { frees(route.windings, pulls[at]) == behavior[at] }
@@ -51,13 +51,13 @@ spec fn behaves(route: Route, behavior: Behavior) -> Bool {
 fn behavior_of(route: Route) -> Behavior {
   claim behaves(route, result)
 
-  arrays.filled_by(at => comes_free(route.windings, pulls[at]))
+  pulls.map(pulled => comes_free(route.windings, pulled))
 }
 
 fn widened(behavior: Behavior, group: [Post]) -> Behavior {
   claim every at in 0..16 { result[at] == (behavior[at] or is_within(group, pulls[at])) }
 
-  arrays.filled_by(at => behavior[at] or includes(pulls[at], group))
+  List.filled_by(16, at => behavior[at] or includes(pulls[at], group))
 }
 
 spec fn is_complete(known: [Behavior], post_count: Int) -> Bool {
