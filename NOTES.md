@@ -42,7 +42,7 @@ None.
 - The game exits with 0 at `quit` or the end of its input, and with 2 for an unknown argument or
   input that can't be read.
 
-## Rules for a player's own fields
+### In a player's own fields
 - `terms` takes a number of posts, `free` and its groups, and then optionally `stay` and its groups.
   `or` separates groups. Each is read as `pull` reads posts, and names at least one. Pulls that
   aren't listed aren't judged.

@@ -60,7 +60,8 @@ fn Own.heading(self, number: Int) -> Text {
     + each_once(@free).map(group => demand(group, "come free"))
     + each_once(@stay).map(group => demand(group, "stay"))
 
-  "Field {number}: Your Own Terms\n\"Your field, your terms. Now meet them.\"\n{terms.join("\n")}\n\n"
+  "Field {number}: Your Own Terms\n\"Your field, your terms. Now meet them.\"\n"
+    + "{terms.join("\n")}\n\n"
 }
 
 // Types the answer that the game shows, and returns its length once it has won.

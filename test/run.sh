@@ -17,7 +17,8 @@ for pair in ns ew; do
   expect_text '82 of 82 fathoms'
   expect_text 'The farmer says no.'
 
-  { echo "$hardest"; yes $pair | head -n 44 | tr -d '\n'; printf '\npull\nmoor\n'; } | "$PROGRAM" > out
+  { echo "$hardest"; yes $pair | head -n 44 | tr -d '\n'; printf '\npull\nmoor\n'; } |
+    "$PROGRAM" > out
   expect_text '88 of 88 fathoms'
   expect_text 'The farmer says no.'
 done
