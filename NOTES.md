@@ -1,7 +1,13 @@
 # Notes
 
 ## Open questions
-None.
+The ticket for `rope` gives no least length. Where it clashes with a rule below, the rule is kept.
+1. Should a rope that's shorter than the bosun's route be allowed? It's refused, by rules 5 and 7
+   and SPEC.md's "long enough for a known answer". So field 9 needs 32 fathoms, though it can be
+   won with 30.
+2. Should a rope that's shorter than what's laid be allowed, as in "15 of 14 fathoms"? It's refused,
+   by rule 9. So is an `undo` that would bring back more than the rope, after `reset` and a shorter
+   `rope`.
 
 ## Rules that must always hold
 1. The ship comes free exactly when my recorded windings cancel to nothing. Only neighbors cancel,
@@ -11,18 +17,21 @@ None.
 3. The windings that are recorded are the ones that my route made, in the order that it made them.
 4. I win exactly when my route is back at the ship, fits the rope and meets every one of the
    farmer's terms.
-5. Every field can be won with the rope that I'm given.
+5. Every field can be won with the rope that I'm given, or any that I'm allowed to choose.
 6. A line that's refused leaves my rope as it was.
 7. Well-formed terms are accepted exactly when some route can meet them, and then the bosun's route
    wins with the rope that I'm given.
 8. Setting terms never changes another field, or loses a win.
+9. What I've laid is never longer than my rope.
+10. The length that I'm shown is the one that moves and `moor` go by.
+11. Choosing a length never changes another field, or loses a win.
 
 ## Other rules
 - The posts stand in a row, and the rope can't knot on itself: only the posts hold it.
 - Field 9 keeps its 32-fathom answer and 48 fathoms of rope, though 30 will do.
 - Nothing is wrapped, so a picture or a line may pass 80 columns.
 - In every field, the ship must stay while all of the posts stand. That's listed as the first term.
-- The rope is half as long again as the known answer, rounded up to an even number of fathoms.
+- The usual rope is half as long again as the known answer, rounded up to an even number of fathoms.
 - Every step takes rope, even one that doubles back or whose winding cancels. Only `undo` and
   `reset` give rope back, and `undo` can take back a `reset`.
 - A line of moves is laid whole or not at all. It may leave too little rope to get home, and then
@@ -41,6 +50,21 @@ None.
   `and` in `A and B`. Only `pull` and `terms` skip `and`.
 - The game exits with 0 at `quit` or the end of its input, and with 2 for an unknown argument or
   input that can't be read.
+
+### Choosing a rope
+- `rope 20` sets the length in this field, odd or even, and leaves what's laid where it is. The
+  reply is the same as after a line of moves.
+- The length lasts until the next `rope`, or until the ship sails to another field. `undo`, `reset`
+  and choosing the same field, by its number or its terms, keep it. `undo` passes over a `rope` line.
+- A win counts like any other, even if it took more than the usual rope.
+- A refused `rope` changes nothing, and gets the first of these reasons that applies:
+  1. What follows isn't just one whole number in digits. That includes `-5`, `+5` and `1,000`, but
+     not `020`.
+  2. The number is over 200, however many digits it has.
+  3. It's less than the bosun's route takes. That length is named.
+  4. It's less than what's laid, not counting the way home. That length is named.
+- An `undo` that would bring back more than the rope changes nothing, and names the length that it
+  needs. It works again once the rope is that long.
 
 ### In a player's own fields
 - `terms` takes a number of posts, `free` and its groups, and then optionally `stay` and its groups.
