@@ -4,40 +4,68 @@ import ./route {
   Move, MoveError, Route, after_moves, later_moves_mend_nothing, stays_in_field, walked_to,
 }
 
-pub type RopeError = runs_out | nothing_to_undo
+pub const max_rope = 200
+
+pub type RopeLength = Int where 0 <= it <= max_rope
+
+pub type RopeError =
+  | runs_out
+  | nothing_to_undo
+  | too_short_for_answer(needed: Int)
+  | too_short_for_route(needed: Int)
+  | too_short_to_undo(needed: Int)
 
 // Each holds the whole loop, back to the ship.
 pub type Verdict = won(Route) | terms_broken(Route) | too_long(Route)
 
 pub type Attempt {
   pub readonly field: Field,
+  pub readonly rope: Int,  // the field's usual length, until the player chooses another
   pub readonly route: Route,
   pub readonly earlier: List<Route> = [],
 }
-  claim fits(@route, @field)
-  claim every route in @earlier { fits(route, @field) }
+  claim fits(@route, @field, @rope)
+  claim every route in @earlier { fits(route, @field, longest_rope(@field)) }
   claim every method { @field == old @field }
 
-spec fn fits(route: Route, field: Field) -> Bool {
-  route.post_count == field.answer.post_count and route.steps.size <= field.rope
+  // Whatever length is chosen, it's long enough for the known answer.
+  claim wins(@field.answer, @field.terms, @rope) and @rope <= longest_rope(@field)
+
+spec fn fits(route: Route, field: Field, rope: Int) -> Bool {
+  route.post_count == field.answer.post_count and route.steps.size <= rope
 }
+
+pub spec fn longest_rope(field: Field) -> Int { max(field.rope, max_rope) }
 
 pub fn Attempt.new(field: Field) -> Attempt {
   claim result.field == field and result.route.steps.is_empty() and result.earlier.is_empty()
+  claim result.rope == field.rope
 
-  Attempt { field, route: Route.new(field.post_count()) }
+  Attempt { field, rope: field.rope, route: Route.new(field.post_count()) }
+}
+
+pub fn Attempt.choose_rope(edit self, length: RopeLength) {
+  claim succeeds == (length >= @field.answer.steps.size and length >= @route.steps.size)
+  claim @rope == if succeeds { length } else { old @rope }
+  claim @route == old @route and @earlier == old @earlier
+  claim never panics
+
+  if length < @field.answer.length() { fail RopeError.too_short_for_answer(@field.answer.length()) }
+  if length < @route.length() { fail RopeError.too_short_for_route(@route.length()) }
+  @rope = length
 }
 
 // Makes all of the moves, or none.
 pub fn Attempt.lay(edit self, moves: [Move]) {
   spec laid = after_moves((old @route).steps, moves)
-  claim succeeds == (stays_in_field(laid, @route.post_count) and laid.size <= @field.rope)
+  claim succeeds == (stays_in_field(laid, @route.post_count) and laid.size <= @rope)
   claim if succeeds {
     @route.steps == laid and @earlier == old @earlier + [old @route]
   }
 
+  claim @rope == old @rope
   claim if fails { self == old self }
-  claim if fails RopeError(_) { laid.size > @field.rope }
+  claim if fails RopeError(_) { laid.size > @rope }
   claim if fails MoveError(_) { not stays_in_field(laid, @route.post_count) }
   claim never panics
 
@@ -50,7 +78,7 @@ pub fn Attempt.lay(edit self, moves: [Move]) {
 
     proof later_moves_mend_nothing(@route.steps, moves, at + 1, @route.post_count)
     longer.make(move)
-    if longer.length() > @field.rope { fail RopeError.runs_out }
+    if longer.length() > @rope { fail RopeError.runs_out }
   }
 
   @earlier.push(replace(edit @route, longer))
@@ -58,15 +86,25 @@ pub fn Attempt.lay(edit self, moves: [Move]) {
 
 pub fn Attempt.reset(edit self) {
   claim @route.steps.is_empty() and @earlier == old @earlier + [old @route]
+  claim @rope == old @rope
 
   @earlier.push(replace(edit @route, Route.new(@field.post_count())))
 }
 
-// Takes back the last `lay` or `reset`.
+pub spec fn Attempt.can_undo(self) -> Bool {
+  @earlier.last() is some(route) and route.steps.size <= @rope
+}
+
+// Takes back the last `lay` or `reset`. The rope may have been shortened since a `reset`.
 pub fn Attempt.undo(edit self) {
-  claim fails == (old @earlier).is_empty()
+  claim succeeds == (old self).can_undo()
+  claim @rope == old @rope
   claim if succeeds { @earlier + [@route] == old @earlier }
   claim if fails { self == old self }
+
+  if @earlier.last() is some(route) and route.length() > @rope {
+    fail RopeError.too_short_to_undo(route.length())
+  }
 
   @route = @earlier.pop() else fail RopeError.nothing_to_undo
 }
@@ -74,12 +112,12 @@ pub fn Attempt.undo(edit self) {
 // Judges the route as it is once the anchor is carried home. The attempt goes on from where it was.
 pub fn Attempt.moor(self) -> Verdict {
   claim match result {
-    :won(route) => @is_finished_by(route) and wins(route, @field.terms, @field.rope)
+    :won(route) => @is_finished_by(route) and wins(route, @field.terms, @rope)
     :terms_broken(route) | :too_long(route) =>
-      @is_finished_by(route) and not wins(route, @field.terms, @field.rope)
+      @is_finished_by(route) and not wins(route, @field.terms, @rope)
   }
 
-  claim (result is :too_long(_)) == (walked_to(@route.steps, 0).size > @field.rope)
+  claim (result is :too_long(_)) == (walked_to(@route.steps, 0).size > @rope)
   claim never panics
 
   // A player who has laid the known answer is never turned down.
@@ -87,8 +125,8 @@ pub fn Attempt.moor(self) -> Verdict {
 
   var route = @route
   route.go_home()
-  if @field.is_won_by(route) { return :won(route) }
-  if route.length() > @field.rope { :too_long(route) } else { :terms_broken(route) }
+  if @field.is_won_by(route, @rope) { return :won(route) }
+  if route.length() > @rope { :too_long(route) } else { :terms_broken(route) }
 }
 
 // The route is the player's own, followed by the shortest way home that makes no winding.

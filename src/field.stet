@@ -1,4 +1,4 @@
-// A field is one puzzle: some posts, the farmer's terms and a length of rope.
+// A field is one puzzle: some posts, the farmer's terms and its usual length of rope.
 import ./route { Move, PostCount, Route, after_moves, walked_to }
 import ./windings { Post, comes_free, frees }
 
@@ -103,8 +103,8 @@ pub fn Field.is_like(self, other: Field) -> Bool {
     and other.terms.all(term => @terms.has(term))
 }
 
-pub fn Field.is_won_by(self, route: Route) -> Bool {
-  claim result == wins(route, @terms, @rope)
+pub fn Field.is_won_by(self, route: Route, rope: Int) -> Bool {
+  claim result == wins(route, @terms, rope)
 
-  route.is_home() and route.length() <= @rope and @terms.all(term => term.is_met_by(route))
+  route.is_home() and route.length() <= rope and @terms.all(term => term.is_met_by(route))
 }

@@ -15,7 +15,7 @@ fn is_win(text: Str) -> Bool {
   field = field_answered_by("A B A' B'") else panic("this is an answer")
   var route = Route.new(3)
   for move in read_moves(text) else panic("these are moves") { route.make(move) }
-  field.is_won_by(route)
+  field.is_won_by(route, field.rope)
 }
 
 expect field_answered_by("A B A' B'")?.rope == 22

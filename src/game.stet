@@ -1,7 +1,7 @@
 // The state of a game, and its answer to each command.
 part game_rules
 
-import ./attempt { Attempt, RopeError }
+import ./attempt { Attempt, RopeError, longest_rope }
 import ./commands { Command, TermsMistake, read_command }
 import ./field { are_alike, wins }
 import ./proposal { Proposal, TermsError }
@@ -22,7 +22,9 @@ pub type Game {
   claim 0 <= @stop < @chart.size and @attempt.field == @chart[@stop].field
   claim @moorings.size == @chart.size
   claim every at, mooring in @moorings {
-    if mooring is some(route) { wins(route, @chart[at].field.terms, @chart[at].field.rope) }
+    if mooring is some(route) {
+      wins(route, @chart[at].field.terms, longest_rope(@chart[at].field))
+    }
   }
 
   // The same terms make no second field.
@@ -96,7 +98,7 @@ fn Game.moor(edit self) -> Text {
 
   // The reply reports the verdict, and a win on the voyage ends it exactly when all of it is won.
   spec judged = (old @attempt).moor()
-  spec told = view.verdict((old @attempt).field, judged)
+  spec told = view.verdict(old @attempt, judged)
   claim if judged is :won(_) and @stop < stops.size {
     result == "{told}\n{if @has_won_all() { view.voyage_complete } else { view.sail_on }}"
   } else {
@@ -104,7 +106,7 @@ fn Game.moor(edit self) -> Text {
   }
 
   verdict = @attempt.moor()
-  report = view.verdict(@attempt.field, verdict)
+  report = view.verdict(@attempt, verdict)
   :won(route) = verdict else return report
   is_beaten = @moorings[@stop] is some(best) and best.length() <= route.length()
   if not is_beaten { @moorings[@stop] = route }
@@ -172,6 +174,12 @@ pub fn Game.respond(edit self, line: Str) -> Text {
       MoveError(:no_such_post(post)) => "This field has no post {post.letter}."
       RopeError(:runs_out) => "The rope is too short for that, so none was laid. Try undo or reset."
       RopeError(:nothing_to_undo) => "There's nothing to undo."
+      RopeError(:too_short_for_answer(needed)) =>
+        "The bosun's route takes {needed} fathoms, so the rope can't be shorter than that."
+      RopeError(:too_short_for_route(needed)) =>
+        "You've already laid {needed} fathoms. Try undo or reset first."
+      RopeError(:too_short_to_undo(needed)) =>
+        "The rope is too short to bring back those {needed} fathoms. Try rope {needed} first."
       TermsMistake(:wrong_form) => "Set terms like this: terms 3 free A or B C stay B"
       TermsMistake(:wrong_post_count) => "A field has from 1 to 4 posts."
       TermsError(:no_such_post(post)) => "That field would have no post {post.letter}."

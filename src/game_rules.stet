@@ -40,13 +40,13 @@ spec fn Game.accepts(self, command: Command) -> Bool {
   match command {
     :trace(moves) => {
       laid = after_moves(@attempt.route.steps, moves)
-      stays_in_field(laid, post_count) and laid.size <= @attempt.field.rope
+      stays_in_field(laid, post_count) and laid.size <= @attempt.rope
     }
     :pull(posts) => every post in posts { Int(post) < post_count }
     :field(number) => 1 <= number <= @chart.size
     :terms(proposal) => proposal.is_acceptable()
     :bad_terms(_) => false
-    :undo => @attempt.earlier.size > 0
+    :undo => @attempt.can_undo()
     :moor | :hint | :answer | :next | :fields | :reset | :look | :help | :quit => true
   }
 }

@@ -62,7 +62,7 @@ pub fn progress(attempt: Attempt) -> Text {
 
   """
     {picture.draw(route)}
-    Rope used:    {route.length()} of {attempt.field.rope} fathoms{way_home}
+    Rope used:    {route.length()} of {attempt.rope} fathoms{way_home}
     Windings:     {labels(route.windings)}
     Drawn tight:  {labels(cancel(route.windings))}
     """
@@ -139,7 +139,8 @@ fn praise(length: Int, known_length: Int) -> Text {
   }
 }
 
-pub fn verdict(field: Field, judged: Verdict) -> Text {
+pub fn verdict(attempt: Attempt, judged: Verdict) -> Text {
+  field = attempt.field
   match judged {
     :won(route) => """
       {inspection(field, route)}
@@ -150,7 +151,7 @@ pub fn verdict(field: Field, judged: Verdict) -> Text {
       The farmer says no. The rope is as you left it: go on, undo or reset.
       """
     :too_long(route) => {
-      lacking = (route.length() - field.rope).with_noun("fathom", "fathoms")
+      lacking = (route.length() - attempt.rope).with_noun("fathom", "fathoms")
       "The rope is {lacking} too short to reach the ship. Try undo or reset."
     }
   }

@@ -49,7 +49,7 @@ test "the terms name only posts that are in their field" {
 
 test "no field is won by staying at the ship" {
   stop = stops[each(0..stops.size)]
-  expect not stop.field.is_won_by(Route.new(stop.field.post_count()))
+  expect not stop.field.is_won_by(Route.new(stop.field.post_count()), stop.field.rope)
 }
 
 // A change to how moves are laid, or to an answer, would change what every player is given.
