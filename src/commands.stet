@@ -1,4 +1,5 @@
 // Reads the lines that a player types. Capitals make no difference.
+import ./attempt { RopeLength }
 import ./proposal { Proposal }
 import ./route { Move, PostCount, Step }
 import ./windings { Post, Winding }
@@ -14,6 +15,8 @@ pub type Command =
   | field(Int)
   | terms(Proposal)
   | bad_terms(TermsMistake)
+  | rope(RopeLength)
+  | bad_rope(RopeMistake)
   | undo
   | reset
   | look
@@ -21,6 +24,7 @@ pub type Command =
   | quit
 
 pub type TermsMistake = wrong_form | wrong_post_count
+pub type RopeMistake = wrong_form | more_than_carried
 
 // No command's name may be spelled with just the letters of moves, as "new" is.
 pub fn read_command(line: Str) -> Command? {
@@ -33,6 +37,8 @@ pub fn read_command(line: Str) -> Command? {
     ["fields"] | ["field"] => :fields
     ["field", number] => :field(try number.to_int())
     ["terms", ..] => read_terms(text.words().list()[1..]) else :bad_terms(:wrong_form)
+    ["rope", number] => read_rope(number)
+    ["rope", ..] => :bad_rope(:wrong_form)
     ["hint"] => :hint
     ["answer"] => :answer
     ["undo"] => :undo
@@ -41,6 +47,12 @@ pub fn read_command(line: Str) -> Command? {
     ["quit"] | ["q"] | ["exit"] => :quit
     else => :trace(try read_moves(text))
   }
+}
+
+fn read_rope(number: Str) -> Command {
+  fathoms = number.parse_size_clamped() else return :bad_rope(:wrong_form)
+  length = RopeLength.of(fathoms) else return :bad_rope(:more_than_carried)
+  :rope(length)
 }
 
 // Reads posts such as "c a", "ac" or "a and c". Returns each once, from west to east.

@@ -119,3 +119,19 @@ test "no order of the words of terms makes the reader panic" (words: List<Word>)
   line = words.map(word => ["terms", "free", "stay", "or", "3", "A"][Int(word)]).join(" ")
   expect read_command("{each("terms", "terms 3 free A")} {line}") is some(:terms(_) | :bad_terms(_))
 }
+
+expect read_command(" Rope, 21 ") == :rope(21)
+expect read_command("rope 200") == :rope(200)
+expect read_command("rope {"0".repeat(30)}20") == :rope(20)
+expect read_command("rope20") is none
+
+test "a rope is just one whole number in digits" {
+  rest = each("", "long", "20 30", "201 x", "12.5", "-5", "+5", "1,000", "1_0", "2e1", "２０")
+  expect read_command("rope {rest}") == :bad_rope(:wrong_form)
+  expect read_command("rope {"9".repeat(30)}x") == :bad_rope(:wrong_form)
+}
+
+test "a rope over 200 is its own mistake, however long it is" {
+  number = each("201", "9223372036854775808", "18446744073709551636", "99999999999999999999999999")
+  expect read_command("rope {number}") == :bad_rope(:more_than_carried)
+}

@@ -1,8 +1,8 @@
 // The state of a game, and its answer to each command.
 part game_rules
 
-import ./attempt { Attempt, RopeError, longest_rope }
-import ./commands { Command, TermsMistake, read_command }
+import ./attempt { Attempt, RopeError, longest_rope, max_rope }
+import ./commands { Command, RopeMistake, TermsMistake, read_command }
 import ./field { are_alike, wins }
 import ./proposal { Proposal, TermsError }
 import ./route { MoveError, Route, Step, after_moves, stays_in_field }
@@ -119,7 +119,9 @@ fn Game.obey(edit self, command: Command) -> Text {
   claim if fails { self == old self }
   claim if succeeds { @has_obeyed(command, old self) }
   claim if succeeds and command is :pull(posts) { result == view.pull(@attempt.route, posts) }
-  claim if succeeds and command is :trace(_) | :undo | :reset { result == view.progress(@attempt) }
+  claim if succeeds and command is :trace(_) | :rope(_) | :undo | :reset {
+    result == view.progress(@attempt)
+  }
 
   match command {
     :trace(moves) => @attempt.lay(moves)
@@ -144,6 +146,8 @@ fn Game.obey(edit self, command: Command) -> Text {
     }
     :terms(proposal) => return @set_terms(proposal)
     :bad_terms(mistake) => fail mistake
+    :rope(length) => @attempt.choose_rope(length)
+    :bad_rope(mistake) => fail mistake
     :undo => @attempt.undo()
     :reset => @attempt.reset()
     :look => return @scene()
@@ -180,6 +184,8 @@ pub fn Game.respond(edit self, line: Str) -> Text {
         "You've already laid {needed} fathoms. Try undo or reset first."
       RopeError(:too_short_to_undo(needed)) =>
         "The rope is too short to bring back those {needed} fathoms. Try rope {needed} first."
+      RopeMistake(:wrong_form) => "Choose a rope like this: rope 20"
+      RopeMistake(:more_than_carried) => "The ship carries only {max_rope} fathoms of rope."
       TermsMistake(:wrong_form) => "Set terms like this: terms 3 free A or B C stay B"
       TermsMistake(:wrong_post_count) => "A field has from 1 to 4 posts."
       TermsError(:no_such_post(post)) => "That field would have no post {post.letter}."

@@ -243,3 +243,59 @@ test "the twelve alone complete the voyage" {
   _ = game.respond("A")
   expect game.respond("moor").ends_with("The bosun can do no better.")
 }
+
+expect play(["field 2", "A B", "rope 21"]) == play(["field 2", "A B"]).replace("of 10 ", "of 21 ")
+expect play(["rope 9", "A A", "moor"]).contains("MOORED, with 8 fathoms.")
+expect play(["rope 5", "ew A", "moor"]).starts_with("The rope is 1 fathom too short")
+expect play(["rope 9", "undo"]) == "There's nothing to undo."
+expect play(["A", "reset", "rope 9", "undo"]) == play(["rope 9", "A"])
+expect play(["rope 9", "next", "field 1"]) == play(["look"])
+
+test "a rope that's refused, or is too short for an undo, says why and changes nothing" {
+  (line, reply) = each(
+    ("rope", "Choose a rope like this: rope 20"),
+    ("rope 201", "The ship carries only 200 fathoms of rope."),
+    ("rope 0", "The bosun's route takes 4 fathoms, so the rope can't be shorter than that."),
+    ("rope 3", "The bosun's route takes 4 fathoms, so the rope can't be shorter than that."),
+    ("rope 5", "You've already laid 6 fathoms. Try undo or reset first."),
+  )
+
+  var game = Game.new()
+  for earlier in ["rope 9", "A", "moor", "A"] { _ = game.respond(earlier) }
+  before = game
+  expect game.respond(line) == reply and game == before
+
+  for later in ["reset", "rope 5"] { _ = game.respond(later) }
+  shortened = game
+  expect game.respond("undo")
+    == "The rope is too short to bring back those 6 fathoms. Try rope 6 first."
+  expect game == shortened
+}
+
+test "the shortest rope that each field allows is just enough for the answer that's shown" {
+  sail = if each(true, false) { "field {each(1..=12)}" } else { "terms 3 free A or B C stay B" }
+  var game = Game.new()
+  _ = game.respond(sail)
+  (answer, hint) = (game.respond("answer"), game.respond("hint"))
+  least = game.attempt.field.answer.length()
+  expect game.respond("rope {least - 1}").starts_with("The bosun's route takes {least} fathoms, so")
+  expect game.respond("rope {least}").contains("\nRope used:    0 of {least} fathoms\n")
+  expect game.respond("answer") == answer and game.respond("hint") == hint
+
+  _ = game.respond(answer.lines().last() else panic("the answer is on the last line"))
+  expect game.respond("moor").contains("MOORED, with {least} fathoms.")
+}
+
+test "wins with more than the usual rope complete the voyage" {
+  var game = Game.new()
+  for at, stop in stops {
+    answer = stop.field.answer
+    _ = game.respond("rope 200")
+    _ = game.respond("ew".repeat((200 - answer.length()) / 2))
+    _ = game.respond(answer.steps.map(step => step.name).join(" "))
+    expect game.respond("moor").ends_with(view.voyage_complete) == (at == stops.size - 1)
+    _ = game.respond("next")
+  }
+
+  expect game.respond("fields").count("moored with 200 fathoms") == 12
+}

@@ -45,7 +45,9 @@ spec fn Game.accepts(self, command: Command) -> Bool {
     :pull(posts) => every post in posts { Int(post) < post_count }
     :field(number) => 1 <= number <= @chart.size
     :terms(proposal) => proposal.is_acceptable()
-    :bad_terms(_) => false
+    :rope(length) =>
+      max(@attempt.field.answer.steps.size, @attempt.route.steps.size) <= length <= 200
+    :bad_terms(_) | :bad_rope(_) => false
     :undo => @attempt.can_undo()
     :moor | :hint | :answer | :next | :fields | :reset | :look | :help | :quit => true
   }
@@ -62,8 +64,16 @@ spec fn Game.has_obeyed(self, command: Command, before: Game) -> Bool {
     :next => @has_sailed(before)
       and if before.has_won_all() { @stop == before.stop } else { before.is_next(@stop) }
     :terms(proposal) => @has_set(proposal, before) and @has_sailed(before)
-    :pull(_) | :bad_terms(_) | :moor | :hint | :answer | :fields | :look | :help | :quit =>
+    :rope(_) => @stop == before.stop and now.route == was.route and now.earlier == was.earlier
+    :bad_terms(_) | :bad_rope(_) => false
+    :pull(_) | :moor | :hint | :answer | :fields | :look | :help | :quit =>
       @stop == before.stop and now == was
+  }
+
+  // A length lasts until another is chosen, or the ship sails to another field.
+  is_length_right = match command {
+    :rope(length) => now.rope == length
+    else => now.rope == if @stop == before.stop { was.rope } else { now.field.rope }
   }
 
   is_logbook_right = match command {
@@ -72,7 +82,10 @@ spec fn Game.has_obeyed(self, command: Command, before: Game) -> Bool {
     else => @chart == before.chart and @moorings == before.moorings
   }
 
-  is_rope_right and is_logbook_right and @is_over == (before.is_over or command is :quit)
+  is_rope_right
+    and is_length_right
+    and is_logbook_right
+    and @is_over == (before.is_over or command is :quit)
 }
 
 // The ship is in a field of the player's own with these terms. Only one that was already there may

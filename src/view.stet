@@ -20,6 +20,7 @@ pub const help = """
   pull A C   see what would happen if those posts were pulled
   moor       carry the anchor home, tie off, and let the farmer judge
   undo       take back a line, or use reset to take back the whole rope
+  rope       choose how many fathoms you have in this field, as in rope 20
   look       show the terms and the field again
   hint       ask the bosun for advice, or use answer to see a winning route
   fields     list the fields. To sail, use next, or a number as in field 3

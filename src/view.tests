@@ -35,3 +35,9 @@ test "the help lists terms after fields" {
   expect help.lines()[at + 1]
     == "terms      set a field of your own, as in terms 3 free A or B C stay B"
 }
+
+test "the help lists rope after undo" {
+  at = help.lines().find_where(line => line.starts_with("undo ")) else panic("undo is listed")
+  expect help.lines()[at + 1]
+    == "rope       choose how many fathoms you have in this field, as in rope 20"
+}
