@@ -40,7 +40,7 @@ test "the game takes no arguments" with scenarios {
 // Each file is a session after the opening, with "> " before what the player types.
 const sessions = embed "sessions/"
 
-test "sessions in a player's own fields go as they're written" with scenarios {
+test "sessions go as they're written" with scenarios {
   (_, bytes) = sessions[each(0..sessions.size)]
   lines = (bytes.utf8() else panic("a session is text")).lines()
   typed = lines.filter_map(line => line.strip_prefix("> "))
