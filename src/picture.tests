@@ -84,3 +84,23 @@ test "the rope in the picture can be followed, and makes the recorded windings" 
   end: Char = if route.is_home() and route.length() > 0 { '╧' } else { '@' }
   expect follow(draw(route)) == (route.windings, passes, end)
 }
+
+test "the longest rope that can be chosen can be followed too" (
+  post_count: PostCount,
+  first: Step,
+  others: List<Move>,
+) {
+  var route = Route.new(post_count)
+  for _ in 0..200 {
+    for move in [Move.step(first)] + others {
+      if route.length() < 200 {
+        route.make(move) catch _ {}
+      }
+    }
+  }
+
+  route.go_home()
+  passes = route.steps.count(step => step is :east | :west)
+  end: Char = if route.length() > 0 { '╧' } else { '@' }
+  expect follow(draw(route)) == (route.windings, passes, end)
+}

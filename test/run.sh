@@ -10,7 +10,8 @@ printf '%s\n' 'field 3' "A B A' B'" 'pull A' moor | "$PROGRAM" > out
 expect_text 'The ship comes free.'
 expect_text 'MOORED, with 14 fathoms.'
 
-# These make the widest picture and the tallest, with the voyage's longest rope and a player's.
+# These make the widest picture and the tallest, with the voyage's longest usual rope, a player's
+# field's, and the longest that can be chosen.
 hardest='terms 4 free AB or AC or AD or BC or BD or CD stay A or B or C or D'
 for pair in ns ew; do
   { echo 'field 12'; yes $pair | head -n 41 | tr -d '\n'; printf '\npull\nmoor\n'; } | "$PROGRAM" > out
@@ -21,7 +22,23 @@ for pair in ns ew; do
     "$PROGRAM" > out
   expect_text '88 of 88 fathoms'
   expect_text 'The farmer says no.'
+
+  { printf 'field 12\nrope 200\n'; yes $pair | head -n 100 | tr -d '\n'; printf '\npull\nmoor\n'; } |
+    "$PROGRAM" > out
+  expect_text '200 of 200 fathoms'
+  expect_text 'The farmer says no.'
 done
+
+# This is the longest canceling that a pull can show.
+{ printf 'rope 200\nn'; yes ew | head -n 99 | tr -d '\n'; printf 's\npull\n'; } | "$PROGRAM" > out
+expect_text '200 of 200 fathoms'
+expect_text 'The ship comes free.'
+
+# A length can have ten million digits.
+digits() { yes "$1" | head -n 10000000 | tr -d '\n'; }
+{ printf 'rope '; digits 9; printf '\nrope '; digits 0; printf '21\n'; } | "$PROGRAM" > out
+expect_text 'The ship carries only 200 fathoms of rope.'
+expect_text '0 of 21 fathoms'
 
 # The bosun's longest route is ready within a second.
 printf '%s\n' "$hardest" answer | timeout 1 "$PROGRAM" > out
