@@ -80,7 +80,9 @@ fn Game.sail_to(edit self, stop: Int) -> Text {
 fn Game.set_terms(edit self, proposal: Proposal) -> Text {
   claim succeeds == proposal.is_acceptable()
   claim if fails { self == old self }
-  claim if succeeds { @has_obeyed(:terms(proposal), old self) }
+  claim if succeeds {
+    @has_obeyed(:terms(proposal), old self) and result == @scene()
+  }
 
   stop = proposal.stop()
   if @chart[stops.size..].find_where(own => own.field.is_like(stop.field)) is some(at) {
@@ -121,6 +123,10 @@ fn Game.obey(edit self, command: Command) -> Text {
   claim if succeeds and command is :pull(posts) { result == view.pull(@attempt.route, posts) }
   claim if succeeds and command is :trace(_) | :rope(_) | :undo | :reset {
     result == view.progress(@attempt)
+  }
+
+  claim if succeeds and (command is :look | :field(_) | :terms(_) or @stop != old @stop) {
+    result == @scene()
   }
 
   match command {

@@ -52,6 +52,7 @@ pub fn clash(freeing: [Post], holding: [Post]) -> Text {
 }
 
 pub fn progress(attempt: Attempt) -> Text {
+  claim result.contains("\nRope used:    {attempt.route.length()} of {attempt.rope} fathoms")
   claim result.ends_with("\nDrawn tight:  {labels(cancel(attempt.route.windings))}")
 
   route = attempt.route
@@ -70,6 +71,8 @@ pub fn progress(attempt: Attempt) -> Text {
 }
 
 pub fn scene(at: Int, stop: Stop, attempt: Attempt) -> Text {
+  claim result.ends_with(progress(attempt))
+
   title = if at < stops.size { " of {stops.size}: {stop.name}" } else { ": Your Own Terms" }
   """
     Field {at + 1}{title}
