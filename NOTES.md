@@ -55,7 +55,7 @@ The ticket for `rope` gives no least length. Where it clashes with a rule below,
 - `rope 20` sets the length in this field, odd or even, and leaves what's laid where it is. The
   reply is the same as after a line of moves.
 - The length lasts until the next `rope`, or until the ship sails to another field. `undo`, `reset`
-  and choosing the same field, by its number or its terms, keep it. `undo` passes over a `rope` line.
+  and choosing the same field, by its number or its terms, keep it. `undo` passes over `rope`.
 - A win counts like any other, even if it took more than the usual rope.
 - A refused `rope` changes nothing, and gets the first of these reasons that applies:
   1. What follows isn't just one whole number in digits. That includes `-5`, `+5` and `1,000`, but

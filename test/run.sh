@@ -23,7 +23,7 @@ for pair in ns ew; do
   expect_text '88 of 88 fathoms'
   expect_text 'The farmer says no.'
 
-  { printf 'field 12\nrope 200\n'; yes $pair | head -n 100 | tr -d '\n'; printf '\npull\nmoor\n'; } |
+  printf '%s\n' 'field 12' 'rope 200' "$(yes $pair | head -n 100 | tr -d '\n')" pull moor |
     "$PROGRAM" > out
   expect_text '200 of 200 fathoms'
   expect_text 'The farmer says no.'
