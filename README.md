@@ -48,59 +48,77 @@ shortest route for them. Your fields are numbered from 13, are no part of the vo
 you quit.
 
 ## What's proved
+The proofs start once your line has been read as a command. They cover what the game decides, but
+only the few parts of its replies that are named here.
+
+**Windings**
 - The ship comes free exactly when the windings on the standing posts can be canceled to nothing,
   by striking out opposite neighbors in any order.
-- Pulling more posts never catches a ship that was free, and drawing the rope tight before a pull
-  makes no difference to what's left.
+- Pulling more posts never catches a ship that was free. Drawing the rope tight before a pull makes
+  no difference to what's left.
 - The recorded windings are exactly the route's passes north of the posts, in order. A move such as
-  `A'` adds just that winding, and no other way to it is shorter. The walk home adds none.
+  `A'` adds just that winding, by a shortest way. The walk home adds none.
+
+**Rope**
 - A line of moves is accepted exactly when it stays in the field and fits the rope, and then lays
-  just those moves, in order. So the rope that's laid is never longer than the rope you have.
-- Each field's usual rope is half as long again as its known answer, rounded up to an even number.
-  With that or any rope that you choose, moves that lay the answer are accepted, and mooring wins.
-- A length of up to 200 is accepted exactly when it's at least the known answer and what's laid.
-  Choosing it changes nothing else: no route, no field, no win and nothing that `undo` takes back.
-  It lasts until you choose another or sail to another field, which starts with its usual rope.
-- The length in the "Rope used" line is the one that moves and mooring go by.
+  just those moves, in order. What's laid is never longer than the rope you have.
+- A field's usual rope is half as long again as the bosun's route, rounded up to an even number.
+- You can choose a length of up to 200 exactly when it's enough both for the bosun's route and for
+  what you've laid. It lasts until you choose another, or sail to another field, which starts with
+  its usual rope.
+- Choosing a length changes no route, no field, no win and nothing that's kept for `undo`.
+- With the usual rope or any that you can choose, the bosun's route can be laid, and it wins.
+
+**Winning**
 - Mooring wins exactly when the route, with its walk home, fits the rope and meets every listed
   term. Neither laying a line nor judging a route can crash.
-- Your own terms, if they name only posts that their field has, are accepted exactly when some route
-  can meet them. The field then has just those terms, and the bosun's route wins it with the rope
-  supplied. Finding that route can't crash.
-- Setting terms never changes another field or loses a win. It adds one unwon field at the end, or
-  sails to the one of yours that has the same posts and terms.
 - The logbook keeps the shortest win in each field. A loss adds nothing to it, and no command loses
   a win or touches another field's.
+
+**Your own fields**
+- Terms that name only posts that their field has are accepted exactly when some route can meet
+  them. The field then has just those terms, and the bosun has a route that wins it. Finding that
+  route can't crash.
+- Setting terms never changes another field or loses a win. It adds one unwon field at the end, or
+  sails to the one of yours that has the same posts and terms.
+
+**Other commands**
 - `undo` takes back the last line of moves or `reset`, unless what it would bring back doesn't fit
-  the rope. `next` goes to the next of the twelve that hasn't been won, or from your own field to
-  the lowest. Only moves, `undo`, `reset` and sailing to another field change what's laid. A line
-  that's refused, or isn't understood, leaves the game as it was.
-- The text for a pull ends with "The ship comes free" or "The ship stays" as the first rule says.
-  The line for a term says "met" or "BROKEN" by the same rule, and "Drawn tight" is made from the
-  windings that are left after canceling.
-- The reply to `moor` is made from the judge's verdict. After a win in one of the twelve, it says
-  that the voyage is complete exactly when all twelve have been won. In your own, it adds nothing.
+  the rope.
+- `next` goes to the next of the twelve that hasn't been won, or from your own field to the lowest
+  that hasn't.
+- Only moves, `undo`, `reset` and sailing to another field change what's laid. A line that's
+  refused, or isn't understood, leaves the game as it was.
 
-**Where the proofs stop:** they start from the command that a line is read as, and end at those
-pieces of text.
+**Replies**
+- The length in the "Rope used" line is the one that moves and mooring go by, and "Drawn tight" is
+  made from the windings that are left after canceling.
+- A pull ends with "The ship comes free" if she does, and "The ship stays" if she doesn't. The line
+  for a term says "met" if the route meets it, and "BROKEN" if it doesn't.
+- A win in one of the twelve says that the voyage is complete exactly when all twelve have been won.
 
-**Checked as the program is built:** the known answer to each of the twelve wins with the usual
-rope, and the bosun's list of routes, src/hitches.txt, has one for every way that a rope can
-behave. The proof about your own terms rests on that check.
+**Checked as the program is built:** the bosun's route wins each of the twelve with the usual rope,
+and his list of routes, src/hitches.txt, has one for every way that a rope can behave. The proof
+about your own fields rests on that check.
 
-**Only tested:** reading what you type, which includes refusing terms or a length for their form or
-their number, and dropping repeated groups; which reason refused terms or lengths are given; how
-much rope `moor` says is lacking; that the listed terms say what the farmer says; that the answers
-shown win when they're typed in; spelling out windings, verdicts, hints and the names of your
-fields, putting replies together and printing them; the pictures; and that the rest of the game
-doesn't crash. Tests type generated routes into each of the twelve fields, and compare the replies
-to `look`, `pull` and `moor` with canceling on paper. Others compare generated terms and lengths
-with plain models, and follow the rope through generated pictures.
+## What's only tested
+- Reading what you type. That includes refusing terms or a length for their form or their number,
+  and dropping repeated groups.
+- The rest of each reply, and putting it together and printing it. That includes:
+  - that `moor` says "MOORED" for a win and only for a win, and how much rope it says was used or
+    is lacking
+  - the steps of canceling that `pull` shows, and what each term is said to leave
+  - the logbook as `fields` shows it, the fathoms to get home, and the reason given for a refusal
+  - the pictures, the hints, the names of your fields and the spelling of windings.
+- That the listed terms say what the farmer says, and that the answers shown win when typed in.
+- That the rest of the game doesn't crash.
+- That the bosun's route for your own terms is a shortest one. `stet run slow/shortest.stet`
+  searches every route, in about a minute, and compares the shortest with his list. The ordinary
+  tests try routes of up to 18 fathoms, and check that the list hasn't grown longer.
 
-That the bosun's route for your terms is a shortest one is tested, and not proved.
-`stet run slow/shortest.stet` searches every route, in about a minute, and compares the shortest
-with his list. The ordinary tests try routes of up to 18 fathoms, and check that the list hasn't
-grown longer.
+Tests type generated routes into each of the twelve fields, and compare the replies to `look`,
+`pull` and `moor` with canceling on paper. Others compare generated terms and lengths with plain
+models, and follow the rope through generated pictures.
 
-The known answers to the twelve are short, but needn't be the shortest. Field 9's can be beaten by
+The bosun's routes for the twelve are short, but needn't be the shortest. Field 9's can be beaten by
 two fathoms.
