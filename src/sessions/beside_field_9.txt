@@ -83,6 +83,6 @@ Field 9 of 12: Crossed Teams
  \|/ \|/ \|/ \|/ \|/ \|/ \|/ \|/ \|/
       [A]   [B]   [C]   [D]
   ╘═@════╛ ship
-Rope used:    0 of 48 fathoms
+Rope used:    0 of 46 fathoms
 Windings:     nothing
 Drawn tight:  nothing
