@@ -1,4 +1,4 @@
-// Finds the bosun's route for terms that a player sets.
+// Finds a shortest route for any terms.
 //
 // A rope on four posts can behave in only 166 ways, going by which pulls free it. hitches.txt has
 // the shortest route for each of them, from the shortest of all to the longest, so the first one
@@ -41,6 +41,13 @@ fn Book.new(post_count: PostCount) -> Book {
 }
 
 const books: [Book; 4] = [Book.new(1), Book.new(2), Book.new(3), Book.new(4)]
+
+// None of the hitches that meet these terms is shorter than the route.
+pub spec fn is_unbeaten(route: Route, terms: [Term]) -> Bool {
+  every hitch in books[route.post_count - 1].routes {
+    if meets(hitch, terms) { route.steps.size <= hitch.steps.size }
+  }
+}
 
 pub fn shortest_route(post_count: PostCount, terms: [Term]) -> Route? {
   claim (result is not none) == has_hitch_for(post_count, terms)

@@ -1,3 +1,4 @@
+import ./game { Game }
 import ./route { Step }
 import ./windings { Post, comes_free, labels }
 
@@ -53,4 +54,25 @@ fn expect_never_beaten(route: Route, fathoms: Int) {
 
 test "no route of up to 18 fathoms beats the bosun's for the terms that it meets" {
   expect_never_beaten(Route.new(each(1, 2, 3, 4)), 18)
+}
+
+// Whatever route wins a field, one of the hitches behaves as it does and is no longer.
+test "in each field, only the shortest win can't be bettered, and its length can be chosen" {
+  var game = Game.new(), wins = List<(Int, Text)>()
+  _ = game.respond(
+    each(List.filled_by(12, at => "field {at + 1}") + ["terms 4 free AC or BD stay AB or CD"])
+  )
+  _ = game.respond("rope 200")
+  for hitch in hitches.lines() {
+    for line in ["reset", hitch] { _ = game.respond(line) }
+    (_, some(praise)) = game.respond("moor").cut_text("\nMOORED, with ") else continue
+    wins.push((praise.cut(' ').0.to_int() else panic("a win gives its length"), praise))
+  }
+
+  shortest = wins.map(win => win.0).min() else panic("some hitch wins")
+  _ = game.respond("reset")
+  for (length, praise) in wins {
+    expect praise.contains("The bosun can do no better.") == (length == shortest)
+    expect game.respond("rope {length}").contains("\nRope used:    0 of {length} fathoms\n")
+  }
 }

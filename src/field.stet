@@ -1,4 +1,5 @@
 // A field is one puzzle: some posts, the farmer's terms and its usual length of rope.
+import ./bosun { is_unbeaten }
 import ./route { Move, PostCount, Route, after_moves, walked_to }
 import ./windings { Post, comes_free, frees }
 
@@ -43,6 +44,9 @@ pub type Field {
 
   // It's the least even number of fathoms that's at least half as long again as that answer.
   claim @rope % 2 == 0 and 2 * (@rope - 2) < 3 * @answer.steps.size <= 2 * @rope
+
+  // The bosun can do no better than that answer.
+  claim is_unbeaten(@answer, @terms)
 
 pub spec fn wins(route: Route, terms: [Term], rope: Int) -> Bool {
   route.gap == 0
