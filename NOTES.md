@@ -1,13 +1,7 @@
 # Notes
 
 ## Open questions
-The ticket for `rope` gives no least length. Where it clashes with a rule below, the rule is kept.
-1. Should a rope that's shorter than the bosun's route be allowed? It's refused, by rules 5 and 7
-   and SPEC.md's "long enough for a known answer". So field 9 needs 32 fathoms, though it can be
-   won with 30.
-2. Should a rope that's shorter than what's laid be allowed, as in "15 of 14 fathoms"? It's refused,
-   by rule 9. So is an `undo` that would bring back more than the rope, after `reset` and a shorter
-   `rope`.
+None.
 
 ## Rules that must always hold
 1. The ship comes free exactly when my recorded windings cancel to nothing. Only neighbors cancel,
@@ -25,10 +19,13 @@ The ticket for `rope` gives no least length. Where it clashes with a rule below,
 9. What I've laid is never longer than my rope.
 10. The length that I'm shown is the one that moves and `moor` go by.
 11. Choosing a length never changes another field, or loses a win.
+12. When I'm told that the bosun can do no better, no shorter route wins that field.
+13. A length that some route wins a field with is never refused there as shorter than the bosun's
+    route.
 
 ## Other rules
 - The posts stand in a row, and the rope can't knot on itself: only the posts hold it.
-- Field 9 keeps its 32-fathom answer and 48 fathoms of rope, though 30 will do.
+- The bosun's route is a shortest one in every field.
 - Nothing is wrapped, so a picture or a line may pass 80 columns.
 - In every field, the ship must stay while all of the posts stand. That's listed as the first term.
 - The usual rope is half as long again as the known answer, rounded up to an even number of fathoms.
@@ -40,9 +37,9 @@ The ticket for `rope` gives no least length. Where it clashes with a rule below,
   no posts shows the windings canceling as they are.
 - The picture after a pull that holds is the shortest loop with the windings that are left. So it
   may pass south of a hole that the rope went north of.
-- Any field can be played at any time. Sailing to another drops the rope that was laid, but choosing
-  the same one keeps it. `next` goes round to the next of the twelve that hasn't been won, or from a
-  player's own field to the lowest. It shows the logbook if there's none.
+- Any field can be played at any time. Sailing to another drops the rope that was laid, with no
+  warning, but choosing the same one keeps it. `next` goes round to the next of the twelve that
+  hasn't been won, or from a player's own field to the lowest. It shows the logbook if there's none.
 - The logbook keeps the shortest win in each field, even after a hint or the answer. Nothing is
   saved between runs.
 - Capitals and commas make no difference, so `a` is `A` and not `A'`. An empty line is `look`.

@@ -27,7 +27,7 @@ so this plays the rope above:
 | `moor` | carry the anchor home, and have the farmer try every term |
 | `undo`, `reset` | take back a line, or the whole rope |
 | `rope 20` | choose how many fathoms you have in this field |
-| `hint`, `answer` | get advice, or see a winning route |
+| `hint`, `answer` | get advice, or see a shortest winning route |
 | `fields`, `field 3`, `next` | list the fields, or sail to another |
 | `terms 3 free A or B C stay B` | be the farmer, and set a field of your own |
 | `look`, `help`, `quit` | see the terms again, list the commands, or leave |
@@ -68,6 +68,8 @@ only the few parts of its replies that are named here.
   its usual rope.
 - Choosing a length changes no route, no field, no win and nothing that's kept for `undo`.
 - With the usual rope or any that you can choose, the bosun's route can be laid, and it wins.
+- In every field, no route on the bosun's list that meets the terms is shorter than the one that he
+  shows. That no route off his list is shorter is only tested.
 
 **Winning**
 - Mooring wins exactly when the route, with its walk home, fits the rope and meets every listed
@@ -98,27 +100,25 @@ only the few parts of its replies that are named here.
 - A win in one of the twelve says that the voyage is complete exactly when all twelve have been won.
 
 **Checked as the program is built:** the bosun's route wins each of the twelve with the usual rope,
-and his list of routes, src/hitches.txt, has one for every way that a rope can behave. The proof
-about your own fields rests on that check.
+and none on his list of routes, src/hitches.txt, beats it. That list is in order of length, and has
+a route for every way that a rope can behave. The proofs about his routes rest on those checks.
 
 ## What's only tested
 - Reading what you type. That includes refusing terms or a length for their form or their number,
   and dropping repeated groups.
 - The rest of each reply, and putting it together and printing it. That includes:
-  - that `moor` says "MOORED" for a win and only for a win, and how much rope it says was used or
-    is lacking
+  - that `moor` says "MOORED" for a win and only for a win, how much rope it says was used or is
+    lacking, and when it says that the bosun can do no better
   - the steps of canceling that `pull` shows, and what each term is said to leave
   - the logbook as `fields` shows it, the fathoms to get home, and the reason given for a refusal
   - the pictures, the hints, the names of your fields and the spelling of windings.
 - That the listed terms say what the farmer says, and that the answers shown win when typed in.
 - That the rest of the game doesn't crash.
-- That the bosun's route for your own terms is a shortest one. `stet run slow/shortest.stet`
-  searches every route, in about a minute, and compares the shortest with his list. The ordinary
-  tests try routes of up to 18 fathoms, and check that the list hasn't grown longer.
+- That the bosun's list has a shortest route for any terms. "The bosun can do no better" and the
+  least rope that you can choose both rest on that. `stet run slow/shortest.stet` searches every
+  route, in about a minute, and compares the shortest with his list. The ordinary tests try routes
+  of up to 18 fathoms, and check that the list hasn't grown longer.
 
 Tests type generated routes into each of the twelve fields, and compare the replies to `look`,
 `pull` and `moor` with canceling on paper. Others compare generated terms and lengths with plain
 models, and follow the rope through generated pictures.
-
-The bosun's routes for the twelve are short, but needn't be the shortest. Field 9's can be beaten by
-two fathoms.

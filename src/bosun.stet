@@ -28,13 +28,15 @@ fn tie(hitch: Str, post_count: PostCount) -> Route? {
 // The hitches that can be tied in a field of some size.
 type Book { post_count: PostCount, routes: List<Route>, behaviors: List<Behavior> }
   claim every route in @routes { route.post_count == @post_count and route.is_home() }
+  claim @routes.map(route => route.steps.size).is_sorted()
   claim @behaviors.size == @routes.size
   claim every at, route in @routes { behaves(route, @behaviors[at]) }
   claim is_complete(@behaviors, @post_count)
 
-// This is worked out as the program is built, so a missing hitch stops the build.
+// This is worked out as the program is built, so a missing or misplaced hitch stops the build.
 fn Book.new(post_count: PostCount) -> Book {
   routes = hitches.lines().filter_map(hitch => tie(hitch, post_count))
+  if not routes.map(route => route.length()).is_sorted() { panic("the shortest come first") }
   behaviors = routes.map(route => behavior_of(route))
   if not check_complete(behaviors, post_count) { panic("there's a hitch for every behavior") }
   Book { post_count, routes, behaviors }
@@ -54,6 +56,8 @@ pub fn shortest_route(post_count: PostCount, terms: [Term]) -> Route? {
   claim if result is some(route) {
     route.post_count == post_count and route.is_home() and meets(route, terms)
   }
+
+  claim if result is some(route) { is_unbeaten(route, terms) }
 
   books[post_count - 1].routes.first_where(route => terms.all(term => term.is_met_by(route)))
 }

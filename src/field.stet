@@ -1,5 +1,5 @@
 // A field is one puzzle: some posts, the farmer's terms and its usual length of rope.
-import ./bosun { is_unbeaten }
+import ./bosun { is_unbeaten, shortest_route }
 import ./route { Move, PostCount, Route, after_moves, walked_to }
 import ./windings { Post, comes_free, frees }
 
@@ -59,7 +59,7 @@ pub spec fn meets(route: Route, terms: [Term]) -> Bool {
   every term in terms { frees(route.windings, term.pulled) == term.must_come_free }
 }
 
-// Returns none unless the moves are an answer. They don't have to end at the ship.
+// Returns none unless the moves are a shortest answer. They don't have to end at the ship.
 pub fn Field.new(post_count: PostCount, terms: [Term], moves: [Move]) -> Field? {
   claim if result is some(field) {
     field.terms == terms
@@ -75,11 +75,16 @@ pub fn Field.new(post_count: PostCount, terms: [Term], moves: [Move]) -> Field? 
   }
 
   answer.go_home()
+  if shortest_route(post_count, terms) is some(best) and best.length() < answer.length() {
+    return none
+  }
+
   Field.answered_by(terms, answer)
 }
 
 // Returns none unless the route is an answer.
 pub fn Field.answered_by(terms: [Term], answer: Route) -> Field? {
+  proved require is_unbeaten(answer, terms)
   claim (result is not none) == (answer.is_home() and meets(answer, terms))
   claim if result is some(field) { field.terms == terms and field.answer == answer }
 

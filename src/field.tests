@@ -24,6 +24,10 @@ test "there's no field without an answer" {
   expect field_answered_by(each("", "A B", "A B A' B' D", "w")) is none
 }
 
+test "there's no field whose answer can be beaten" {
+  expect field_answered_by(each("e w A B A' B'", "A A B A' A' B'")) is none
+}
+
 test "any answer wins, and not just the known one" {
   expect is_win("A B A' B' s w")
   expect is_win("B' A B A' s")

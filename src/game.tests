@@ -80,15 +80,15 @@ test "the logbook keeps the shortest win, and no loss" {
     == ["  1  The Lone Post           moored with 4 fathoms (the bosun: 4)", "  2  Belt and Braces"]
 }
 
-test "a win with less rope than the bosun's is praised, and replaces his in the logbook" {
-  bosuns = ["field 9", "A B D' A' C D B' C'", "moor", "reset"]
+test "a shorter win is praised, and replaces a longer one in the logbook" {
+  longer = ["field 9", "A B D' A' C D B' C'", "moor", "reset"]
   shorter = ["field 9", "D' B' A B C D B C' B' A'", "moor", "reset"]
-  expect play(bosuns[..3]).contains("\nMOORED, with 32 fathoms. The bosun can do no better.\n")
-  expect play(shorter[..3]).contains("\nMOORED, with 30 fathoms. That beats the bosun's 32!\n")
+  expect play(longer[..3]).contains("\nMOORED, with 32 fathoms. The bosun can do it in 30.\n")
+  expect play(shorter[..3]).contains("\nMOORED, with 30 fathoms. The bosun can do no better.\n")
 
-  both = each(bosuns[..] + shorter, shorter[..] + bosuns)
+  both = each(longer[..] + shorter, shorter[..] + longer)
   expect play(both + ["fields"]).lines()[8]
-    == "  9  Crossed Teams           moored with 30 fathoms (the bosun: 32)"
+    == "  9  Crossed Teams           moored with 30 fathoms (the bosun: 30)"
 }
 
 test "the answers that the game shows win the whole voyage" {

@@ -135,7 +135,6 @@ fn inspection(field: Field, route: Route) -> Text {
 }
 
 fn praise(length: Int, known_length: Int) -> Text {
-  if length < known_length { return "That beats the bosun's {known_length}!" }
   if length == known_length {
     "The bosun can do no better."
   } else {

@@ -6,10 +6,11 @@ import ./windings { Post }
 
 pub data Stop { name: Text, farmer_says: Text, hint: Text, field: Field }
 
-// This is worked out as the program is built, so a wrong answer stops the build.
+// This is worked out as the program is built, so a wrong or long answer stops the build.
 fn field(posts: PostCount, frees: [List<Post>], holds: [List<Post>], answer: Str) -> Field {
   moves = read_moves(answer) else panic("an answer is written as moves")
-  Field.new(posts, list_terms(frees, holds), moves) else panic("a field's answer meets its terms")
+  Field.new(posts, list_terms(frees, holds), moves)
+    else panic("a field's answer is a shortest route that meets its terms")
 }
 
 pub const stops: List<Stop> = [
@@ -80,7 +81,7 @@ pub const stops: List<Stop> = [
       4,
       frees: [[:a, :c], [:b, :d]],
       holds: [[:a, :b], [:a, :d], [:b, :c], [:c, :d]],
-      answer: "A B D' A' C D B' C'",
+      answer: "A B C B' D' C' B' A' B D",
     ),
   },
   Stop {

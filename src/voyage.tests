@@ -55,8 +55,8 @@ test "no field is won by staying at the ship" {
 // A change to how moves are laid, or to an answer, would change what every player is given.
 test "each field's known answer and rope" {
   expect stops.map(stop => stop.field.answer.length())
-    == [4, 6, 14, 20, 16, 18, 22, 26, 32, 30, 34, 54]
-  expect stops.map(stop => stop.field.rope) == [6, 10, 22, 30, 24, 28, 34, 40, 48, 46, 52, 82]
+    == [4, 6, 14, 20, 16, 18, 22, 26, 30, 30, 34, 54]
+  expect stops.map(stop => stop.field.rope) == [6, 10, 22, 30, 24, 28, 34, 40, 46, 46, 52, 82]
 }
 
 test "each known answer is the shortest loop with its windings" {
