@@ -1,7 +1,8 @@
 # Notes
 
 ## Open questions
-None.
+1. Should a comma between a post and itself, as in `free A, A or B`, be refused? It is, like any
+   other list before `or`, though both readings give the same terms.
 
 ## Rules that must always hold
 1. The ship comes free exactly when my recorded windings cancel to nothing. Only neighbors cancel,
@@ -42,7 +43,8 @@ None.
   hasn't been won, or from a player's own field to the lowest. It shows the logbook if there's none.
 - The logbook keeps the shortest win in each field, even after a hint or the answer. Nothing is
   saved between runs.
-- Capitals and commas make no difference, so `a` is `A` and not `A'`. An empty line is `look`.
+- Capitals make no difference, so `a` is `A` and not `A'`. A comma is read as a space, except where
+  `terms` refuses it. An empty line is `look`.
 - Any word that's spelled with just the letters of moves is read as moves, such as `new`, or the
   `and` in `A and B`. Only `pull` and `terms` skip `and`.
 - The game exits with 0 at `quit` or the end of its input, and with 2 for an unknown argument or
@@ -69,10 +71,12 @@ None.
   aren't listed aren't judged.
 - Refused terms change nothing, and get the first of these reasons that applies:
   1. The line has any other form. That includes a letter after D, and a number such as `2.5`.
-  2. The number is outside 1 to 4, even if it's negative or has any number of digits.
-  3. A post is beyond that number. The westernmost is named.
-  4. A stay group has all of the field's posts.
-  5. A stay group includes all of a free group. The first such free group as typed is shown, with
+  2. A comma stands between two posts of a free or stay group, and `or` comes straight after that
+     group. Spaces, `and` and `nothing` beside the comma make no difference.
+  3. The number is outside 1 to 4, even if it's negative or has any number of digits.
+  4. A post is beyond that number. The westernmost is named.
+  5. A stay group has all of the field's posts.
+  6. A stay group includes all of a free group. The first such free group as typed is shown, with
      its first such stay group.
 - Accepted terms become field 13, then 14 and so on, and the ship sails there. The terms are "Pull
   nothing", the free groups and then the stay groups, as typed, each once.

@@ -47,6 +47,10 @@ left out. Terms that no rope can meet are refused, with the reason. Otherwise th
 shortest route for them. Your fields are numbered from 13, are no part of the voyage, and last until
 you quit.
 
+A group that comes straight before `or` can't have a comma between its posts. So `free A, B or C` is
+refused, since it could mean `A and B or C` or `A or B or C`. Any other comma is read as a space, so
+`free A or B, C` means A, or B and C together.
+
 ## What's proved
 The proofs start once your line has been read as a command. They cover what the game decides, but
 only the few parts of its replies that are named here.
@@ -105,7 +109,7 @@ a route for every way that a rope can behave. The proofs about his routes rest o
 
 ## What's only tested
 - Reading what you type. That includes refusing terms or a length for their form or their number,
-  and dropping repeated groups.
+  refusing an unclear comma, and dropping repeated groups.
 - The rest of each reply, and putting it together and printing it. That includes:
   - that `moor` says "MOORED" for a win and only for a win, how much rope it says was used or is
     lacking, and when it says that the bosun can do no better

@@ -23,7 +23,7 @@ pub type Command =
   | help
   | quit
 
-pub type TermsMistake = wrong_form | wrong_post_count
+pub type TermsMistake = wrong_form | unclear_comma | wrong_post_count
 pub type RopeMistake = wrong_form | more_than_carried
 
 // No command's name may be spelled with just the letters of moves, as "new" is.
@@ -36,7 +36,10 @@ pub fn read_command(line: Str) -> Command? {
     ["next"] => :next
     ["fields"] | ["field"] => :fields
     ["field", number] => :field(try number.to_int())
-    ["terms", ..] => read_terms(text.words().list()[1..]) else :bad_terms(:wrong_form)
+    ["terms", ..] => {
+      terms = read_terms(text.words().list()[1..]) else return :bad_terms(:wrong_form)
+      if has_unclear_comma(line) { :bad_terms(:unclear_comma) } else { terms }
+    }
     ["rope", number] => read_rope(number)
     ["rope", ..] => :bad_rope(:wrong_form)
     ["hint"] => :hint
@@ -92,6 +95,20 @@ fn read_groups(words: [Str]) -> List<List<Post>>? {
   }
 
   groups
+}
+
+// In terms such as "a, b or c", the comma could mean either "and" or "or".
+fn has_unclear_comma(terms: Str) -> Bool {
+  if not terms.has(',') { return false }
+
+  text = terms.lower_ascii().replace(",", " , ")
+  parts = text.words().list().split_where(word => word == "or")
+  parts[..parts.size - 1].any(part => {
+    opener = part.find_last_where(word => word == "free" or word == "stay")
+    group = if opener is some(at) { part[at + 1..] } else { part }
+    pieces = group.split_where(word => word == ",")
+    pieces.count(piece => read_posts(piece) is some(posts) and not posts.is_empty()) > 1
+  })
 }
 
 // Reads moves such as "north e e s", "nees" or "A B A' B'".

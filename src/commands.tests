@@ -113,10 +113,18 @@ test "a number outside 1 to 4 is its own mistake, however long it is" {
   expect read_command("terms {number} free A") == :bad_terms(:wrong_post_count)
 }
 
-type Word = terms | free | stay | separator | number | post
+test "an unclear comma comes after a wrong form, and before a number that's out of range" {
+  expect read_command("terms {each("2.5", "3,3", "three")} free A, B or C")
+    == :bad_terms(:wrong_form)
+  expect read_command("terms 3 free A, B or C stay E") == :bad_terms(:wrong_form)
+  expect read_command("terms {each("-1", "99999999999999999999")} free A, B or C")
+    == :bad_terms(:unclear_comma)
+}
+
+type Word = terms | free | stay | separator | number | post | comma
 
 test "no order of the words of terms makes the reader panic" (words: List<Word>) {
-  line = words.map(word => ["terms", "free", "stay", "or", "3", "A"][Int(word)]).join(" ")
+  line = words.map(word => ["terms", "free", "stay", "or", "3", "A", ","][Int(word)]).join(" ")
   expect read_command("{each("terms", "terms 3 free A")} {line}") is some(:terms(_) | :bad_terms(_))
 }
 

@@ -193,6 +193,8 @@ pub fn Game.respond(edit self, line: Str) -> Text {
       RopeMistake(:wrong_form) => "Choose a rope like this: rope 20"
       RopeMistake(:more_than_carried) => "The ship carries only {max_rope} fathoms of rope."
       TermsMistake(:wrong_form) => "Set terms like this: terms 3 free A or B C stay B"
+      TermsMistake(:unclear_comma) =>
+        `A comma there could mean "and" or "or". Type the word that you mean.`
       TermsMistake(:wrong_post_count) => "A field has from 1 to 4 posts."
       TermsError(:no_such_post(post)) => "That field would have no post {post.letter}."
       TermsError(:every_post_pulled) => "No rope holds once every post is pulled."

@@ -184,7 +184,7 @@ test "refused terms say why, and change nothing" {
 
 test "the same terms in any order are the same field, and any others are a new one" {
   first = ["terms 4 free A or BC stay B or D", "A B"]
-  same = "terms 4 free c, b or a or a stay d or b"
+  same = "terms 4 free c and b or a or a stay d or b"
   expect play(first[..] + [same]) == play(first[..] + ["look"])
   expect play(first[..] + ["terms 1 free A", same]) == play(first[..1])
 

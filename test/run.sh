@@ -52,6 +52,11 @@ expect_text "The bosun's route takes 58 fathoms."
 } | "$PROGRAM" > out
 expect_text ' 13  3 free A or BC stay B or C'
 
+# An unclear comma is found after a million that are clear.
+{ printf 'terms 3 free A'; yes ', or BC' | head -n 1000000 | tr -d '\n'; echo ', A or B'; } |
+  "$PROGRAM" > out
+expect_text 'A comma there could mean'
+
 # The game goes on after bytes that aren't text, and after a route of ten million steps.
 { printf '\377\000\n'; yes ns | head -n 5000000 | tr -d '\n'; printf '\nA\n'; } | "$PROGRAM" > out
 expect_text "That isn't a move"
