@@ -67,6 +67,29 @@ test "a line of moves is read whole and in order" (first: Move, others: List<Mov
   expect read_command(each(line, line.upper_ascii(), line.lower_ascii())) == :trace(moves)
 }
 
+// What may stand before, between or after moves.
+const ands: List<Text> = [" ", " and ", " AND ", ", And ", ",and,", "\taNd and\t"]
+
+type And = Int where 0 <= it < 6
+
+test "and makes no difference to a line of moves, wherever it stands" (
+  start: And,
+  moves: List<(Move, And)>,
+) {
+  is_in_full = each(false, true)
+  var line = ands[start]
+  for (move, after) in moves {
+    line.add(if is_in_full and move is :step(step) { "{step.name}" } else { spelled(move) })
+    line.add(ands[after])
+  }
+
+  if not moves.is_empty() {
+    expect read_command(line) == :trace(moves.map(((move, _)) => move))
+  } else if not line.is_blank() {
+    expect read_command(line) is none
+  }
+}
+
 test "no text makes the reader panic" (text: Text) { _ = read_command(text) }
 
 expect read_command("Terms 3, free C and B or a or BC stay b or b")
