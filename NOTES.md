@@ -23,6 +23,7 @@
 12. When I'm told that the bosun can do no better, no shorter route wins that field.
 13. A length that some route wins a field with is never refused there as shorter than the bosun's
     route.
+14. A line of moves does the same with `and` between its moves as without.
 
 ## Other rules
 - The posts stand in a row, and the rope can't knot on itself: only the posts hold it.
@@ -45,8 +46,9 @@
   saved between runs.
 - Capitals make no difference, so `a` is `A` and not `A'`. A comma is read as a space, except where
   `terms` refuses it. An empty line is `look`.
-- Any word that's spelled with just the letters of moves is read as moves, such as `new`, or the
-  `and` in `A and B`. Only `pull` and `terms` skip `and`.
+- A line of moves skips the whole word `and`, as `pull` and `terms` do, and isn't understood if it
+  has nothing else. Any other word that's spelled with just the letters of moves is read as moves,
+  such as `new` or `BandC`.
 - The game exits with 0 at `quit` or the end of its input, and with 2 for an unknown argument or
   input that can't be read.
 

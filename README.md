@@ -32,9 +32,9 @@ so this plays the rope above:
 | `terms 3 free A or B C stay B` | be the farmer, and set a field of your own |
 | `look`, `help`, `quit` | see the terms again, list the commands, or leave |
 
-A line can hold many moves, as in `nees` or `A B'`. Passing north of a post records a winding: `A`
-going east and `A'` going west. Those two cancel when they're next to each other, and the ship
-comes free when nothing is left.
+A line can hold many moves, as in `nees`, `A B'` or `B and C`. Passing north of a post records a
+winding: `A` going east and `A'` going west. Those two cancel when they're next to each other, and
+the ship comes free when nothing is left.
 
 A rope that you choose lasts until you choose another or sail to another field, and a win with it
 counts like any other. It can be up to 200 fathoms, but no shorter than the bosun's route or than
@@ -109,7 +109,7 @@ a route for every way that a rope can behave. The proofs about his routes rest o
 
 ## What's only tested
 - Reading what you type. That includes refusing terms or a length for their form or their number,
-  refusing an unclear comma, and dropping repeated groups.
+  refusing an unclear comma, skipping `and` between moves, and dropping repeated groups.
 - The rest of each reply, and putting it together and printing it. That includes:
   - that `moor` says "MOORED" for a win and only for a win, how much rope it says was used or is
     lacking, and when it says that the bosun can do no better

@@ -48,7 +48,10 @@ pub fn read_command(line: Str) -> Command? {
     ["reset"] => :reset
     ["help"] | ["?"] => :help
     ["quit"] | ["q"] | ["exit"] => :quit
-    else => :trace(try read_moves(text))
+    else => {
+      moves = try read_moves(text)
+      if moves.is_empty() { none } else { :trace(moves) }
+    }
   }
 }
 
@@ -111,10 +114,11 @@ fn has_unclear_comma(terms: Str) -> Bool {
   })
 }
 
-// Reads moves such as "north e e s", "nees" or "A B A' B'".
+// Reads moves such as "north e e s", "nees", "A B A' B'" or "B and C".
 pub fn read_moves(text: Str) -> List<Move>? {
   var moves = List<Move>()
   for word in plain(text).words() {
+    if word == "and" { continue }
     if Step.from_name(word) is some(step) {
       moves.push(:step(step))
       continue

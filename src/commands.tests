@@ -18,7 +18,8 @@ fn spelled(move: Move) -> Text {
 
 test "moves read back as they're written" (moves: List<Move>, has_spaces: Bool) {
   words = moves.map(move => spelled(move))
-  expect read_moves(words.join(if has_spaces { " " } else { "" })) == moves
+  text = words.join(if has_spaces { " " } else { "" })
+  expect read_moves(text) == if text == "AnD" { [] } else { moves }
 }
 
 expect read_command("  UNDO ") == :undo
@@ -49,13 +50,17 @@ test read_command {
 }
 
 // This would fail if a short word such as "a", "n" or "new" were taken for a command.
-test "every line of up to three letters that spells moves is read as those moves" {
+test "every line of up to three letters that spells moves is read as those moves, but and" {
   letters = ["", "n", "s", "e", "w", "a", "b", "c", "d"]
   for first in letters[1..] {
     for second in letters {
       for third in letters {
         line = "{first}{second}{third}"
-        expect read_command(line) is some(:trace(moves)) and moves.size == line.size
+        if line == "and" {
+          expect read_command(line) is none
+        } else {
+          expect read_command(line) is some(:trace(moves)) and moves.size == line.size
+        }
       }
     }
   }
@@ -64,7 +69,13 @@ test "every line of up to three letters that spells moves is read as those moves
 test "a line of moves is read whole and in order" (first: Move, others: List<Move>) {
   moves = [first] + others
   line = moves.map(move => spelled(move)).join(each(" ", "", ", "))
-  expect read_command(each(line, line.upper_ascii(), line.lower_ascii())) == :trace(moves)
+  expect read_command(each(line, line.upper_ascii(), line.lower_ascii()))
+    == if line == "AnD" { none } else { Command.trace(moves) }
+}
+
+test "and is moves when it's part of a longer word" {
+  (word, moves) = each(("BandC", "B A n D C"), ("and'", "A n D'"), ("A'and", "A' A n D"))
+  expect read_command(word) is some(:trace(read)) and read_moves(moves) == read
 }
 
 // What may stand before, between or after moves.

@@ -57,6 +57,10 @@ expect_text ' 13  3 free A or BC stay B or C'
   "$PROGRAM" > out
 expect_text 'A comma there could mean'
 
+# Two moves can have a million "and"s between them.
+{ printf 'field 4\nB'; yes ' and' | head -n 1000000 | tr -d '\n'; echo ' C'; } | "$PROGRAM" > out
+expect_text 'Windings:     B C'
+
 # The game goes on after bytes that aren't text, and after a route of ten million steps.
 { printf '\377\000\n'; yes ns | head -n 5000000 | tr -d '\n'; printf '\nA\n'; } | "$PROGRAM" > out
 expect_text "That isn't a move"
