@@ -61,6 +61,7 @@ pub fn Proposal.stop(self) -> Stop {
   claim if succeeds { @is_set_in(result.field) and @is_asked_by(result.field) }
 
   field = @field()
+  proof listed_terms_are_asked(self, field)
   stay = if @holding.is_empty() { "" } else { " stay {written(@holding)}" }
   windings = field.answer.windings
   count = windings.size.with_noun("winding", "windings")
