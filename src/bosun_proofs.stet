@@ -113,6 +113,8 @@ pub proof fn some_hitch_meets(post_count: PostCount, groups: [List<Post>], terms
   behavior_is_known(book, groups)
   if book.behaviors.find(freed_by(groups)) is some(at) {
     route = book.routes[at]
+
+    // This is the hitch that just these groups free.
     prove behaves(route, freed_by(groups))
     prove every term in terms { frees(route.windings, term.pulled) == term.must_come_free } by {
       // Each of these pulls includes the other, so both free the ship or neither does.

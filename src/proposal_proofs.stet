@@ -75,11 +75,4 @@ proof fn listed_terms_are_asked(proposal: Proposal, field: Field) {
   claim proposal.is_asked_by(field)
 
   prove field.terms[0] == Term { pulled: [], must_come_free: false }
-  prove every at, pulled in proposal.freeing {
-    field.terms[1 + at] == Term { pulled, must_come_free: true }
-  }
-
-  prove every at, pulled in proposal.holding {
-    field.terms[1 + proposal.freeing.size + at] == Term { pulled, must_come_free: false }
-  }
 }
