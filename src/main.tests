@@ -32,12 +32,14 @@ test "nothing is read after quit" with scenarios {
 
 test "the game takes no arguments" with scenarios {
   with_game(() => {
-    expect run_command("x").exit_code == 2
+    run = run_command("x")
+    expect run.exit_code == 2 and run.stdout == "" and run.stderr.contains("operands")
     expect run_command("--help").stdout.contains("usage")
   })
 }
 
-// Each file is a session after the opening, with "> " before what the player types.
+// Each file is a session after the opening, with "> " before what the player types. An empty line
+// is typed as "> ", so that space has to stay.
 const sessions = embed "sessions/"
 
 test "sessions go as they're written" with scenarios {
