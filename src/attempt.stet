@@ -1,19 +1,11 @@
 // The player's route so far in one field.
 import ./field { Field, wins }
-import ./route {
-  Move, MoveError, Route, after_moves, later_moves_mend_nothing, stays_in_field, walked_to,
-}
+import ./refusal { Refusal }
+import ./route { Move, Route, after_moves, later_moves_mend_nothing, stays_in_field, walked_to }
 
 pub const max_rope = 200
 
 pub type RopeLength = Int where 0 <= it <= max_rope
-
-pub type RopeError =
-  | runs_out
-  | nothing_to_undo
-  | too_short_for_answer(needed: Int)
-  | too_short_for_route(needed: Int)
-  | too_short_to_undo(needed: Int)
 
 // Each holds the whole loop, back to the ship.
 pub type Verdict = won(Route) | terms_broken(Route) | too_long(Route)
@@ -50,8 +42,8 @@ pub fn Attempt.choose_rope(edit self, length: RopeLength) {
   claim @route == old @route and @earlier == old @earlier
   claim never panics
 
-  if length < @field.answer.length() { fail RopeError.too_short_for_answer(@field.answer.length()) }
-  if length < @route.length() { fail RopeError.too_short_for_route(@route.length()) }
+  if length < @field.answer.length() { fail Refusal.too_short_for_answer(@field.answer.length()) }
+  if length < @route.length() { fail Refusal.too_short_for_route(@route.length()) }
   @rope = length
 }
 
@@ -65,8 +57,8 @@ pub fn Attempt.lay(edit self, moves: [Move]) {
 
   claim @rope == old @rope
   claim if fails { self == old self }
-  claim if fails RopeError(_) { laid.size > @rope }
-  claim if fails MoveError(_) { not stays_in_field(laid, @route.post_count) }
+  claim if fails :rope_runs_out { laid.size > @rope }
+  claim if fails and not fails :rope_runs_out { not stays_in_field(laid, @route.post_count) }
   claim never panics
 
   // A player is never stopped from laying the known answer.
@@ -78,7 +70,7 @@ pub fn Attempt.lay(edit self, moves: [Move]) {
 
     proof later_moves_mend_nothing(@route.steps, moves, at + 1, @route.post_count)
     longer.make(move)
-    if longer.length() > @rope { fail RopeError.runs_out }
+    if longer.length() > @rope { fail Refusal.rope_runs_out }
   }
 
   @earlier.push(replace(edit @route, longer))
@@ -103,10 +95,10 @@ pub fn Attempt.undo(edit self) {
   claim if fails { self == old self }
 
   if @earlier.last() is some(route) and route.length() > @rope {
-    fail RopeError.too_short_to_undo(route.length())
+    fail Refusal.too_short_to_undo(route.length())
   }
 
-  @route = @earlier.pop() else fail RopeError.nothing_to_undo
+  @route = @earlier.pop() else fail Refusal.nothing_to_undo
 }
 
 // Judges the route as it is once the anchor is carried home. The attempt goes on from where it was.

@@ -7,7 +7,7 @@ fn to_and_fro(fathoms: Int) -> List<Move> {
 test "the rope can be laid to its last fathom, and no further" {
   var attempt = Attempt.new(stops[0].field)
   attempt.lay(to_and_fro(6))
-  expect attempt.lay([:step(:north)]) fails :runs_out
+  expect attempt.lay([:step(:north)]) fails :rope_runs_out
   expect attempt.route.length() == 6
 }
 
@@ -43,7 +43,7 @@ test "a chosen rope can be laid to its last fathom, and no further" {
   var attempt = Attempt.new(stops[0].field)
   attempt.choose_rope(length)
   attempt.lay(to_and_fro(length))
-  expect attempt.lay([:step(:north)]) fails :runs_out
+  expect attempt.lay([:step(:north)]) fails :rope_runs_out
 }
 
 test "mooring goes by the chosen rope" {

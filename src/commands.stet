@@ -1,6 +1,7 @@
 // Reads the lines that a player types. Capitals make no difference.
 import ./attempt { RopeLength }
 import ./proposal { Proposal }
+import ./refusal { Refusal }
 import ./route { Move, PostCount, Step }
 import ./windings { Post, Winding }
 
@@ -14,34 +15,25 @@ pub type Command =
   | fields
   | field(Int)
   | terms(Proposal)
-  | bad_terms(TermsMistake)
   | rope(RopeLength)
-  | bad_rope(RopeMistake)
   | undo
   | reset
   | look
   | help
   | quit
 
-pub type TermsMistake = wrong_form | unclear_comma | wrong_post_count
-pub type RopeMistake = wrong_form | more_than_carried
-
 // No command's name may be spelled with just the letters of moves, as "new" is.
-pub fn read_command(line: Str) -> Command? {
+pub fn read_command(line: Str) -> Command {
   text = plain(line)
   match text.words().list() {
     [] | ["look"] => :look
-    ["pull", ..] => :pull(try read_posts(text.words().list()[1..]))
+    ["pull", ..] => :pull(read_posts(text.words().list()[1..]) else fail Refusal.not_understood)
     ["moor"] => :moor
     ["next"] => :next
     ["fields"] | ["field"] => :fields
-    ["field", number] => :field(try number.to_int())
-    ["terms", ..] => {
-      terms = read_terms(text.words().list()[1..]) else return :bad_terms(:wrong_form)
-      if has_unclear_comma(line) { :bad_terms(:unclear_comma) } else { terms }
-    }
-    ["rope", number] => read_rope(number)
-    ["rope", ..] => :bad_rope(:wrong_form)
+    ["field", number] => :field(number.to_int() else fail Refusal.not_understood)
+    ["terms", ..] => :terms(read_terms(text.words().list()[1..], line))
+    ["rope", ..] => :rope(read_length(text.words().list()[1..]))
     ["hint"] => :hint
     ["answer"] => :answer
     ["undo"] => :undo
@@ -49,16 +41,17 @@ pub fn read_command(line: Str) -> Command? {
     ["help"] | ["?"] => :help
     ["quit"] | ["q"] | ["exit"] => :quit
     else => {
-      moves = try read_moves(text)
-      if moves.is_empty() { none } else { :trace(moves) }
+      moves = read_moves(text) else fail Refusal.not_understood
+      if moves.is_empty() { fail Refusal.not_understood }
+      :trace(moves)
     }
   }
 }
 
-fn read_rope(number: Str) -> Command {
-  fathoms = number.parse_size_clamped() else return :bad_rope(:wrong_form)
-  length = RopeLength.of(fathoms) else return :bad_rope(:more_than_carried)
-  :rope(length)
+fn read_length(words: [Str]) -> RopeLength {
+  [number] = words else fail Refusal.malformed_rope
+  fathoms = number.parse_size_clamped() else fail Refusal.malformed_rope
+  RopeLength.of(fathoms) else fail Refusal.more_rope_than_carried
 }
 
 // Reads posts such as "c a", "ac" or "a and c". Returns each once, from west to east.
@@ -71,29 +64,31 @@ fn read_posts(words: [Str]) -> List<Post>? {
   Post.all.filter(post => named.has(post))
 }
 
-// Reads terms such as "3 free a or b c stay b". Returns none if they have any other form.
-fn read_terms(words: [Str]) -> Command? {
-  [number, "free", ..] = words else return none
+// Reads terms such as "3 free a or b c stay b".
+fn read_terms(words: [Str], line: Str) -> Proposal {
+  [number, "free", ..] = words else fail Refusal.malformed_terms
   (freeing, holding) = match words[2..].split_where(word => word == "stay") {
-    [free] => (try read_groups(free), List<List<Post>>())
-    [free, stay] => (try read_groups(free), try read_groups(stay))
-    else => return none
+    [free] => (read_groups(free), List<List<Post>>())
+    [free, stay] => (read_groups(free), read_groups(stay))
+    else => fail Refusal.malformed_terms
   }
 
-  count = number.parse_int() catch e {
-    return if e is :malformed { none } else { :bad_terms(:wrong_post_count) }
+  count = PostCount.of(number.parse_int()) catch e {
+    if e is :malformed { fail Refusal.malformed_terms }
+    none
   }
 
-  post_count = PostCount.of(count) else return :bad_terms(:wrong_post_count)
-  :terms(Proposal { post_count, freeing, holding })
+  if has_unclear_comma(line) { fail Refusal.unclear_comma }
+  post_count = count else fail Refusal.wrong_post_count
+  Proposal { post_count, freeing, holding }
 }
 
 // Reads groups of posts such as "a or b c". Returns each once, in the order that they first come.
-fn read_groups(words: [Str]) -> List<List<Post>>? {
+fn read_groups(words: [Str]) -> List<List<Post>> {
   var groups = List<List<Post>>()
   for part in words.split_where(word => word == "or") {
-    group = try read_posts(part)
-    if group.is_empty() { return none }
+    group = read_posts(part) else fail Refusal.malformed_terms
+    if group.is_empty() { fail Refusal.malformed_terms }
     groups.push_unique(group)
   }
 

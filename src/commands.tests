@@ -25,28 +25,28 @@ test "moves read back as they're written" (moves: List<Move>, has_spaces: Bool) 
 expect read_command("  UNDO ") == :undo
 expect read_command("") == :look
 expect read_command("a") == :trace([clockwise_a])
-expect read_command("undo it") is none
+expect read_command("undo it") fails :not_understood
 expect read_command("pull C, A and ca") == :pull([:a, :c])
 expect read_command("field 12") == :field(12)
-expect read_command("field 1 2") is none
+expect read_command("field 1 2") fails :not_understood
+expect read_command("field x") fails :not_understood
 expect read_command("pull nothing") == :pull([])
-expect read_command("pull A'") is none
+expect read_command("pull A'") fails :not_understood
 
 test read_command {
-  "look"    => :look
-  "moor"    => :moor
-  "next"    => :next
-  "fields"  => :fields
-  "field"   => :fields
-  "field x" => none
-  "hint"    => :hint
-  "answer"  => :answer
-  "reset"   => :reset
-  "help"    => :help
-  "?"       => :help
-  "quit"    => :quit
-  "q"       => :quit
-  "exit"    => :quit
+  "look"   => :look
+  "moor"   => :moor
+  "next"   => :next
+  "fields" => :fields
+  "field"  => :fields
+  "hint"   => :hint
+  "answer" => :answer
+  "reset"  => :reset
+  "help"   => :help
+  "?"      => :help
+  "quit"   => :quit
+  "q"      => :quit
+  "exit"   => :quit
 }
 
 // This would fail if a short word such as "a", "n" or "new" were taken for a command.
@@ -57,9 +57,9 @@ test "every line of up to three letters that spells moves is read as those moves
       for third in letters {
         line = "{first}{second}{third}"
         if line == "and" {
-          expect read_command(line) is none
+          expect read_command(line) fails :not_understood
         } else {
-          expect read_command(line) is some(:trace(moves)) and moves.size == line.size
+          expect read_command(line) is :trace(moves) and moves.size == line.size
         }
       }
     }
@@ -69,13 +69,18 @@ test "every line of up to three letters that spells moves is read as those moves
 test "a line of moves is read whole and in order" (first: Move, others: List<Move>) {
   moves = [first] + others
   line = moves.map(move => spelled(move)).join(each(" ", "", ", "))
-  expect read_command(each(line, line.upper_ascii(), line.lower_ascii()))
-    == if line == "AnD" { none } else { Command.trace(moves) }
+  read: Command? = read_command(
+    each(line, line.upper_ascii(), line.lower_ascii())
+  ) catch :not_understood {
+    none
+  }
+
+  expect read == if line == "AnD" { none } else { Command.trace(moves) }
 }
 
 test "and is moves when it's part of a longer word" {
   (word, moves) = each(("BandC", "B A n D C"), ("and'", "A n D'"), ("A'and", "A' A n D"))
-  expect read_command(word) is some(:trace(read)) and read_moves(moves) == read
+  expect read_command(word) is :trace(read) and read_moves(moves) == read
 }
 
 // What may stand before, between or after moves.
@@ -97,11 +102,13 @@ test "and makes no difference to a line of moves, wherever it stands" (
   if not moves.is_empty() {
     expect read_command(line) == :trace(moves.map(((move, _)) => move))
   } else if not line.is_blank() {
-    expect read_command(line) is none
+    expect read_command(line) fails :not_understood
   }
 }
 
-test "no text makes the reader panic" (text: Text) { _ = read_command(text) }
+test "no text makes the reader panic" (text: Text) {
+  _ = read_command(text) catch _ { return }
+}
 
 expect read_command("Terms 3, free C and B or a or BC stay b or b")
   == :terms(Proposal { post_count: 3, freeing: [[:b, :c], [:a]], holding: [[:b]] })
@@ -109,7 +116,7 @@ expect read_command("Terms 3, free C and B or a or BC stay b or b")
 expect read_command("terms 1 free nothing D")
   == :terms(Proposal { post_count: 1, freeing: [[:d]], holding: [] })
 
-expect read_command("terms3 free A") is none
+expect read_command("terms3 free A") fails :not_understood
 
 test "terms of any other form are a mistake, whatever their number" {
   number = each("3", "5", "99999999999999999999")
@@ -134,46 +141,51 @@ test "terms of any other form are a mistake, whatever their number" {
     "free A free B",
   )
 
-  expect read_command("terms {number} {rest}") == :bad_terms(:wrong_form)
+  expect read_command("terms {number} {rest}") fails :malformed_terms
 }
 
 test "terms start with one whole number" {
   number = each("", "three", "2.5", "-", "3 3", "stay", "free", "99999999999999999999x")
-  expect read_command("terms {number} free A") == :bad_terms(:wrong_form)
+  expect read_command("terms {number} free A") fails :malformed_terms
 }
 
 test "a number outside 1 to 4 is its own mistake, however long it is" {
   number = each("0", "5", "-1", "99999999999999999999", "-99999999999999999999")
-  expect read_command("terms {number} free A") == :bad_terms(:wrong_post_count)
+  expect read_command("terms {number} free A") fails :wrong_post_count
 }
 
 test "an unclear comma comes after a wrong form, and before a number that's out of range" {
-  expect read_command("terms {each("2.5", "3,3", "three")} free A, B or C")
-    == :bad_terms(:wrong_form)
-  expect read_command("terms 3 free A, B or C stay E") == :bad_terms(:wrong_form)
-  expect read_command("terms {each("-1", "99999999999999999999")} free A, B or C")
-    == :bad_terms(:unclear_comma)
+  expect read_command("terms {each("2.5", "3,3", "three")} free A, B or C") fails :malformed_terms
+  expect read_command("terms 3 free A, B or C stay E") fails :malformed_terms
+  expect read_command(
+    "terms {each("-1", "99999999999999999999")} free A, B or C"
+  ) fails :unclear_comma
 }
 
 type Word = terms | free | stay | separator | number | post | comma
 
 test "no order of the words of terms makes the reader panic" (words: List<Word>) {
   line = words.map(word => ["terms", "free", "stay", "or", "3", "A", ","][Int(word)]).join(" ")
-  expect read_command("{each("terms", "terms 3 free A")} {line}") is some(:terms(_) | :bad_terms(_))
+  command = read_command("{each("terms", "terms 3 free A")} {line}") catch reason {
+    expect reason is :malformed_terms | :unclear_comma | :wrong_post_count
+    return
+  }
+
+  expect command is :terms(_)
 }
 
 expect read_command(" Rope, 21 ") == :rope(21)
 expect read_command("rope 200") == :rope(200)
 expect read_command("rope {"0".repeat(30)}20") == :rope(20)
-expect read_command("rope20") is none
+expect read_command("rope20") fails :not_understood
 
 test "a rope is just one whole number in digits" {
   rest = each("", "long", "20 30", "201 x", "12.5", "-5", "+5", "1,000", "1_0", "2e1", "２０")
-  expect read_command("rope {rest}") == :bad_rope(:wrong_form)
-  expect read_command("rope {"9".repeat(30)}x") == :bad_rope(:wrong_form)
+  expect read_command("rope {rest}") fails :malformed_rope
+  expect read_command("rope {"9".repeat(30)}x") fails :malformed_rope
 }
 
 test "a rope over 200 is its own mistake, however long it is" {
   number = each("201", "9223372036854775808", "18446744073709551636", "99999999999999999999999999")
-  expect read_command("rope {number}") == :bad_rope(:more_than_carried)
+  expect read_command("rope {number}") fails :more_rope_than_carried
 }

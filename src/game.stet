@@ -1,15 +1,14 @@
 // The state of a game, and its answer to each command.
 part game_rules
 
-import ./attempt { Attempt, RopeError, longest_rope, max_rope }
-import ./commands { Command, RopeMistake, TermsMistake, read_command }
+import ./attempt { Attempt, longest_rope }
+import ./commands { Command, read_command }
 import ./field { are_alike, wins }
-import ./proposal { Proposal, TermsError }
-import ./route { MoveError, Route, Step, after_moves, stays_in_field }
+import ./proposal { Proposal }
+import ./refusal { Refusal }
+import ./route { Route, Step, after_moves, stays_in_field }
 import ./view
 import ./voyage { Stop, stops }
-
-type NoSuchField {}
 
 pub type Game {
   chart: List<Stop>,  // the voyage's fields, and then the player's own
@@ -133,7 +132,7 @@ fn Game.obey(edit self, command: Command) -> Text {
     :trace(moves) => @attempt.lay(moves)
     :pull(posts) => {
       if posts.first_where(post => not @attempt.route.has_post(post)) is some(missing) {
-        fail MoveError.no_such_post(missing)
+        fail Refusal.no_such_post(missing)
       }
 
       return view.pull(@attempt.route, posts)
@@ -147,20 +146,18 @@ fn Game.obey(edit self, command: Command) -> Text {
     }
     :fields => return @logbook()
     :field(number) => {
-      if not (1 <= number <= @chart.size) { fail NoSuchField {} }
+      if not (1 <= number <= @chart.size) { fail Refusal.no_such_field(@chart.size) }
       return @sail_to(number - 1)
     }
     :terms(proposal) => return @set_terms(proposal)
-    :bad_terms(mistake) => fail mistake
     :rope(length) => @attempt.choose_rope(length)
-    :bad_rope(mistake) => fail mistake
     :undo => @attempt.undo()
     :reset => @attempt.reset()
     :look => return @scene()
     :help => return view.help
     :quit => {
       @is_over = true
-      return "Fair winds."
+      return view.farewell
     }
   }
 
@@ -168,38 +165,10 @@ fn Game.obey(edit self, command: Command) -> Text {
 }
 
 pub fn Game.respond(edit self, line: Str) -> Text {
-  claim if read_command(line) returns read {
-    if read is some(command) and (old self).accepts(command) {
-      @has_obeyed(command, old self)
-    } else {
-      self == old self
-    }
+  claim if read_command(line) fails _ { self == old self }
+  claim if read_command(line) returns command {
+    if (old self).accepts(command) { @has_obeyed(command, old self) } else { self == old self }
   }
 
-  command = read_command(line) else return "That isn't a move or a command. Type help for a list."
-  @obey(command) catch refusal {
-    match refusal {
-      MoveError(:off_the_field(step)) =>
-        "That goes off the {step} edge of the field. No rope was laid."
-      MoveError(:no_such_post(post)) => "This field has no post {post.letter}."
-      RopeError(:runs_out) => "The rope is too short for that, so none was laid. Try undo or reset."
-      RopeError(:nothing_to_undo) => "There's nothing to undo."
-      RopeError(:too_short_for_answer(needed)) =>
-        "The bosun's route takes {needed} fathoms, so the rope can't be shorter than that."
-      RopeError(:too_short_for_route(needed)) =>
-        "You've already laid {needed} fathoms. Try undo or reset first."
-      RopeError(:too_short_to_undo(needed)) =>
-        "The rope is too short to bring back those {needed} fathoms. Try rope {needed} first."
-      RopeMistake(:wrong_form) => "Choose a rope like this: rope 20"
-      RopeMistake(:more_than_carried) => "The ship carries only {max_rope} fathoms of rope."
-      TermsMistake(:wrong_form) => "Set terms like this: terms 3 free A or B C stay B"
-      TermsMistake(:unclear_comma) =>
-        `A comma there could mean "and" or "or". Type the word that you mean.`
-      TermsMistake(:wrong_post_count) => "A field has from 1 to 4 posts."
-      TermsError(:no_such_post(post)) => "That field would have no post {post.letter}."
-      TermsError(:every_post_pulled) => "No rope holds once every post is pulled."
-      TermsError(:clash(freeing, holding)) => view.clash(freeing, holding)
-      NoSuchField(_) => "The fields are numbered from 1 to {@chart.size}."
-    }
-  }
+  @obey(read_command(line)) catch reason { view.refusal(reason) }
 }

@@ -47,7 +47,6 @@ spec fn Game.accepts(self, command: Command) -> Bool {
     :terms(proposal) => proposal.is_acceptable()
     :rope(length) =>
       max(@attempt.field.answer.steps.size, @attempt.route.steps.size) <= length <= 200
-    :bad_terms(_) | :bad_rope(_) => false
     :undo => @attempt.can_undo()
     :moor | :hint | :answer | :next | :fields | :reset | :look | :help | :quit => true
   }
@@ -65,7 +64,6 @@ spec fn Game.has_obeyed(self, command: Command, before: Game) -> Bool {
       and if before.has_won_all() { @stop == before.stop } else { before.is_next(@stop) }
     :terms(proposal) => @has_set(proposal, before) and @has_sailed(before)
     :rope(_) => @stop == before.stop and now.route == was.route and now.earlier == was.earlier
-    :bad_terms(_) | :bad_rope(_) => false
     :pull(_) | :moor | :hint | :answer | :fields | :look | :help | :quit =>
       @stop == before.stop and now == was
   }

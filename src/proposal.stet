@@ -3,6 +3,7 @@ part proposal_proofs
 
 import ./bosun
 import ./field { Field, Term, list_terms, lists, meets }
+import ./refusal { Refusal }
 import ./route { PostCount, Route, winds_only_its_posts }
 import ./voyage { Stop }
 import ./windings { Post, frees, includes, is_within, pulling_more_never_catches, standing }
@@ -11,21 +12,16 @@ import ./windings { Post, frees, includes, is_within, pulling_more_never_catches
 pub data Proposal { post_count: PostCount, freeing: List<List<Post>>, holding: List<List<Post>> }
   where not freeing.is_empty() and freeing.all(group => not group.is_empty())
 
-pub type TermsError =
-  | no_such_post(Post)
-  | every_post_pulled
-  | clash(freeing: List<Post>, holding: List<Post>)
-
 fn Proposal.names(self, post: Post) -> Bool {
   @freeing.any(group => group.has(post)) or @holding.any(group => group.has(post))
 }
 
 // Returns the first reason that there's no field with these terms.
-fn Proposal.refusal(self) -> TermsError? {
+fn Proposal.refusal(self) -> Refusal? {
   claim (result is none) == @is_acceptable()
 
   if Post.all[@post_count..].first_where(post => @names(post)) is some(post) {
-    return :no_such_post(post)
+    return :post_beyond_count(post)
   }
 
   if @holding.any(group => includes(group, Post.all[..@post_count])) { return :every_post_pulled }

@@ -21,9 +21,9 @@ expect field_for(4, "AC BD", "AB AD BC CD").answer.length() == 30
 expect labels(field_for(2, "AB", "").answer.windings) == "A"
 
 test "the westernmost missing post is named, before any other fault" {
-  expect field_for(2, "D C", "") fails :no_such_post(:c)
-  expect field_for(1, "AD", "A BC") fails :no_such_post(:b)
-  expect field_for(3, "A", "ABC D") fails :no_such_post(:d)
+  expect field_for(2, "D C", "") fails :post_beyond_count(:c)
+  expect field_for(1, "AD", "A BC") fails :post_beyond_count(:b)
+  expect field_for(3, "A", "ABC D") fails :post_beyond_count(:d)
 }
 
 test "no rope holds with every post pulled, which is said before a clash" {

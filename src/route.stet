@@ -8,6 +8,7 @@
 // The ship is at gap 0 on the south side, so only passing north of a post puts rope behind it.
 part route_proofs
 
+import ./refusal { Refusal }
 import ./windings { Post, Winding }
 
 pub type PostCount = Int where 1 <= it <= 4
@@ -15,8 +16,6 @@ pub type Step = north | south | east | west
 
 // To wind is to take the shortest way to that winding that makes no other.
 pub type Move = step(Step) | wind(Winding)
-
-pub type MoveError = off_the_field(Step) | no_such_post(Post)
 
 pub type Route {
   pub readonly post_count: PostCount,
@@ -156,12 +155,12 @@ pub fn Route.make(edit self, move: Move) {
 
   match move {
     :step(step) => {
-      if not @can_step(step) { fail MoveError.off_the_field(step) }
+      if not @can_step(step) { fail Refusal.off_the_field(step) }
       @step(step)
     }
     :wind(winding) => {
       proof winding_reaches_its_post(@steps, winding, @post_count)
-      if not @has_post(winding.post) { fail MoveError.no_such_post(winding.post) }
+      if not @has_post(winding.post) { fail Refusal.no_such_post(winding.post) }
       @wind(winding)
     }
   }

@@ -1,7 +1,8 @@
-// The text that the player sees.
-import ./attempt { Attempt, Verdict }
+// The text that the player sees. Only a field's own words are elsewhere, in its `Stop`.
+import ./attempt { Attempt, Verdict, max_rope }
 import ./field { Field, Term }
 import ./picture
+import ./refusal { Refusal }
 import ./route { Route, loop_through }
 import ./voyage { Stop, stops }
 import ./windings { Post, Winding, cancel, comes_free, find_pair, frees, labels, without }
@@ -32,6 +33,8 @@ pub const help = """
   they're next to each other. If nothing is left, the ship comes free.
   """
 
+pub const farewell = "Fair winds."
+
 fn post_names(posts: [Post]) -> Text {
   last = posts.last() else return "nothing"
   others = posts[..posts.size - 1].map(post => post.letter)
@@ -41,14 +44,6 @@ fn post_names(posts: [Post]) -> Text {
 fn term_text(term: Term) -> Text {
   outcome = if term.must_come_free { "come free" } else { "stay" }
   "Pull {post_names(term.pulled)}: the ship must {outcome}."
-}
-
-pub fn clash(freeing: [Post], holding: [Post]) -> Text {
-  """
-    No rope can meet both of these terms:
-      {term_text(Term { pulled: freeing, must_come_free: true })}
-      {term_text(Term { pulled: holding, must_come_free: false })}
-    """
 }
 
 pub fn progress(attempt: Attempt) -> Text {
@@ -186,4 +181,32 @@ pub fn answer(field: Field) -> Text {
     The bosun's route takes {field.answer.length()} fathoms. From the ship, wind:
     {labels(field.answer.windings)}
     """
+}
+
+pub fn refusal(reason: Refusal) -> Text {
+  match reason {
+    :not_understood => "That isn't a move or a command. Type help for a list."
+    :malformed_rope => "Choose a rope like this: rope 20"
+    :more_rope_than_carried => "The ship carries only {max_rope} fathoms of rope."
+    :malformed_terms => "Set terms like this: terms 3 free A or B C stay B"
+    :unclear_comma => `A comma there could mean "and" or "or". Type the word that you mean.`
+    :wrong_post_count => "A field has from 1 to 4 posts."
+    :off_the_field(step) => "That goes off the {step} edge of the field. No rope was laid."
+    :no_such_post(post) => "This field has no post {post.letter}."
+    :no_such_field(highest) => "The fields are numbered from 1 to {highest}."
+    :rope_runs_out => "The rope is too short for that, so none was laid. Try undo or reset."
+    :nothing_to_undo => "There's nothing to undo."
+    :too_short_to_undo(needed) =>
+      "The rope is too short to bring back those {needed} fathoms. Try rope {needed} first."
+    :too_short_for_answer(needed) =>
+      "The bosun's route takes {needed} fathoms, so the rope can't be shorter than that."
+    :too_short_for_route(needed) => "You've already laid {needed} fathoms. Try undo or reset first."
+    :post_beyond_count(post) => "That field would have no post {post.letter}."
+    :every_post_pulled => "No rope holds once every post is pulled."
+    :clash(freeing, holding) => """
+      No rope can meet both of these terms:
+        {term_text(Term { pulled: freeing, must_come_free: true })}
+        {term_text(Term { pulled: holding, must_come_free: false })}
+      """
+  }
 }
