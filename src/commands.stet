@@ -22,104 +22,130 @@ pub type Command =
   | help
   | quit
 
+// A comma parts words as a space does. Only terms care where one stood.
+data Word { text: Str, is_after_comma: Bool }
+
+const separators = ascii_set_where(byte => byte.is_space() or byte == ',')
+
+fn words_of(lower_line: Str) -> List<Word> {
+  var words = List<Word>(), rest = lower_line
+  loop {
+    start = rest.bytes.skip(0, separators)
+    if start == rest.size { return words }
+    end = start + (rest.bytes[start..].find_in(separators) else rest.size - start)
+    words.push(Word { text: rest[start..end], is_after_comma: rest.bytes[..start].has(',') })
+    rest = rest[end..]
+  }
+}
+
 // No command's name may be spelled with just the letters of moves, as "new" is.
 pub fn read_command(line: Str) -> Command {
-  text = plain(line)
-  match text.words().list() {
-    [] | ["look"] => :look
-    ["pull", ..] => :pull(read_posts(text.words().list()[1..]) else fail Refusal.not_understood)
-    ["moor"] => :moor
-    ["next"] => :next
-    ["fields"] | ["field"] => :fields
-    ["field", number] => :field(number.to_int() else fail Refusal.not_understood)
-    ["terms", ..] => :terms(read_terms(text.words().list()[1..], line))
-    ["rope", ..] => :rope(read_length(text.words().list()[1..]))
-    ["hint"] => :hint
-    ["answer"] => :answer
-    ["undo"] => :undo
-    ["reset"] => :reset
-    ["help"] | ["?"] => :help
-    ["quit"] | ["q"] | ["exit"] => :quit
+  lower_line = line.lower_ascii()
+  words = words_of(lower_line)
+  name = words.first() else return :look
+  rest = words[1..]
+  match (name.text, rest) {
+    ("look", []) => :look
+    ("pull", _) => :pull(read_posts(rest) else fail Refusal.not_understood)
+    ("moor", []) => :moor
+    ("next", []) => :next
+    ("fields" | "field", []) => :fields
+    ("field", [number]) => :field(number.text.to_int() else fail Refusal.not_understood)
+    ("terms", _) => :terms(read_terms(rest))
+    ("rope", _) => :rope(read_length(rest))
+    ("hint", []) => :hint
+    ("answer", []) => :answer
+    ("undo", []) => :undo
+    ("reset", []) => :reset
+    ("help" | "?", []) => :help
+    ("quit" | "q" | "exit", []) => :quit
     else => {
-      moves = read_moves(text) else fail Refusal.not_understood
+      moves = moves_in(words) else fail Refusal.not_understood
       if moves.is_empty() { fail Refusal.not_understood }
       :trace(moves)
     }
   }
 }
 
-fn read_length(words: [Str]) -> RopeLength {
+fn read_length(words: [Word]) -> RopeLength {
   [number] = words else fail Refusal.malformed_rope
-  fathoms = number.parse_size_clamped() else fail Refusal.malformed_rope
+  fathoms = number.text.parse_size_clamped() else fail Refusal.malformed_rope
   RopeLength.of(fathoms) else fail Refusal.more_rope_than_carried
 }
 
+// Among posts, these words are passed over.
+fn Word.is_filler(self) -> Bool { @text == "and" or @text == "nothing" }
+
 // Reads posts such as "c a", "ac" or "a and c". Returns each once, from west to east.
-fn read_posts(words: [Str]) -> List<Post>? {
+fn read_posts(words: [Word]) -> List<Post>? {
   var named = List<Post>()
-  for word in words.filter(word => word != "and" and word != "nothing") {
-    for letter in word.chars { named.push_unique(try Post.from_name("{letter}")) }
+  for word in words {
+    if word.is_filler() { continue }
+    for letter in word.text.chars { named.push_unique(try Post.from_name("{letter}")) }
   }
 
   Post.all.filter(post => named.has(post))
 }
 
 // Reads terms such as "3 free a or b c stay b".
-fn read_terms(words: [Str], line: Str) -> Proposal {
-  [number, "free", ..] = words else fail Refusal.malformed_terms
-  (freeing, holding) = match words[2..].split_where(word => word == "stay") {
-    [free] => (read_groups(free), List<List<Post>>())
+fn read_terms(words: [Word]) -> Proposal {
+  [number, Word { text: "free", .. }, ..] = words else fail Refusal.malformed_terms
+  (freeing, holding) = match words[2..].split_where(word => word.text == "stay") {
+    [free] => (read_groups(free), Groups {})
     [free, stay] => (read_groups(free), read_groups(stay))
     else => fail Refusal.malformed_terms
   }
 
-  count = PostCount.of(number.parse_int()) catch e {
+  // A number that's too long for an Int is well formed, and only out of range.
+  count = PostCount.of(number.text.parse_int()) catch e {
     if e is :malformed { fail Refusal.malformed_terms }
     none
   }
 
-  if has_unclear_comma(line) { fail Refusal.unclear_comma }
+  if freeing.has_unclear_comma or holding.has_unclear_comma { fail Refusal.unclear_comma }
   post_count = count else fail Refusal.wrong_post_count
-  Proposal { post_count, freeing, holding }
+  Proposal { post_count, freeing: freeing.distinct, holding: holding.distinct }
 }
 
-// Reads groups of posts such as "a or b c". Returns each once, in the order that they first come.
-fn read_groups(words: [Str]) -> List<List<Post>> {
-  var groups = List<List<Post>>()
-  for part in words.split_where(word => word == "or") {
+// An unclear comma is only noted here, since a wrong form later in the line is refused first.
+data Groups { distinct: List<List<Post>> = [], has_unclear_comma: Bool = false }
+
+// Reads groups of posts such as "a or b c". Keeps each once, in the order that they first come.
+fn read_groups(words: [Word]) -> Groups {
+  var groups = Groups {}
+  parts = words.split_where(word => word.text == "or")
+  for at, part in parts {
     group = read_posts(part) else fail Refusal.malformed_terms
     if group.is_empty() { fail Refusal.malformed_terms }
-    groups.push_unique(group)
+    groups.distinct.push_unique(group)
+
+    // In "a, b or c", the comma could mean either "and" or "or".
+    is_before_or = at < parts.size - 1
+    if is_before_or and has_comma_between_posts(part) { groups.has_unclear_comma = true }
   }
 
   groups
 }
 
-// In terms such as "a, b or c", the comma could mean either "and" or "or".
-fn has_unclear_comma(terms: Str) -> Bool {
-  if not terms.has(',') { return false }
-
-  text = terms.lower_ascii().replace(",", " , ")
-  parts = text.words().list().split_where(word => word == "or")
-  parts[..parts.size - 1].any(part => {
-    opener = part.find_last_where(word => word == "free" or word == "stay")
-    group = if opener is some(at) { part[at + 1..] } else { part }
-    pieces = group.split_where(word => word == ",")
-    pieces.count(piece => read_posts(piece) is some(posts) and not posts.is_empty()) > 1
-  })
+fn has_comma_between_posts(group: [Word]) -> Bool {
+  first = group.find_where(word => not word.is_filler()) else return false
+  last = group.find_last_where(word => not word.is_filler()) else return false
+  group[first + 1..last + 1].any(word => word.is_after_comma)
 }
 
 // Reads moves such as "north e e s", "nees", "A B A' B'" or "B and C".
-pub fn read_moves(text: Str) -> List<Move>? {
+pub fn read_moves(line: Str) -> List<Move>? { moves_in(words_of(line.lower_ascii())) }
+
+fn moves_in(words: [Word]) -> List<Move>? {
   var moves = List<Move>()
-  for word in plain(text).words() {
-    if word == "and" { continue }
-    if Step.from_name(word) is some(step) {
+  for word in words {
+    if word.text == "and" { continue }
+    if Step.from_name(word.text) is some(step) {
       moves.push(:step(step))
       continue
     }
 
-    var rest = word
+    var rest = word.text
     while not rest.is_empty() {
       (move, size) = try first_move(rest)
       moves.push(move)
@@ -130,6 +156,9 @@ pub fn read_moves(text: Str) -> List<Move>? {
   moves
 }
 
+// Some keyboards curl an apostrophe.
+const apostrophes: List<Text> = ["'", "’"]
+
 // Returns the move that the text starts with, and how many bytes it takes.
 fn first_move(text: Str) -> (Move, Int)? {
   letter = text.first_bytes(1)
@@ -138,9 +167,6 @@ fn first_move(text: Str) -> (Move, Int)? {
   }
 
   post = try Post.from_name(letter)
-  is_clockwise = text.get(1) != '\''
-  (:wind(Winding { post, is_clockwise }), if is_clockwise { 1 } else { 2 })
+  mark = apostrophes.first_where(mark => text[1..].starts_with(mark))
+  (:wind(Winding { post, is_clockwise: mark is none }), 1 + (mark?.size else 0))
 }
-
-// Some keyboards curl an apostrophe, and some people put commas in a list.
-fn plain(text: Str) -> Text { text.lower_ascii().replace("’", "'").replace(",", " ") }

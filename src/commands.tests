@@ -162,10 +162,18 @@ test "an unclear comma comes after a wrong form, and before a number that's out 
   ) fails :unclear_comma
 }
 
-type Word = terms | free | stay | separator | number | post | comma
+table TermsWord | text: Str {
+  terms         | "terms"
+  free          | "free"
+  stay          | "stay"
+  separator     | "or"
+  number        | "3"
+  post          | "A"
+  comma         | ","
+}
 
-test "no order of the words of terms makes the reader panic" (words: List<Word>) {
-  line = words.map(word => ["terms", "free", "stay", "or", "3", "A", ","][Int(word)]).join(" ")
+test "no order of the words of terms makes the reader panic" (words: List<TermsWord>) {
+  line = words.map(word => word.text).join(" ")
   command = read_command("{each("terms", "terms 3 free A")} {line}") catch reason {
     expect reason is :malformed_terms | :unclear_comma | :wrong_post_count
     return
