@@ -12,13 +12,14 @@ import ./voyage { Stop, stops }
 
 pub type Game {
   chart: List<Stop>,  // the voyage's fields, and then the player's own
-  stop: Int,
+  here: Int,          // where the ship is in the chart
   attempt: Attempt,
   moorings: List<Route?>,  // the player's shortest win in each field
   pub readonly is_over: Bool = false,
 }
   claim stops.is_prefix_of(@chart)
-  claim 0 <= @stop < @chart.size and @attempt.field == @chart[@stop].field
+  claim every at, stop in @chart { stop.is_own() == (at >= stops.size) }
+  claim 0 <= @here < @chart.size and @attempt.field == @chart[@here].field
   claim @moorings.size == @chart.size
   claim every at, mooring in @moorings {
     if mooring is some(route) {
@@ -41,36 +42,36 @@ pub fn Game.new() -> Game {
   claim every mooring in result.moorings { mooring is none }
 
   moorings: List<Route?> = List.filled(stops.size, none)
-  Game { chart: stops, stop: 0, attempt: Attempt.new(stops[0].field), moorings }
+  Game { chart: stops, here: 0, attempt: Attempt.new(stops[0].field), moorings }
 }
 
-fn Game.scene(self) -> Text { view.scene(@stop, @chart[@stop], @attempt) }
+fn Game.scene(self) -> Text { view.scene(@here, @chart[@here], @attempt) }
 
 fn Game.logbook(self) -> Text { view.logbook(@chart, @moorings) }
 
 pub fn Game.opening(self) -> Text { "{view.welcome}\n\n{view.help}\n\n{@scene()}" }
 
-fn Game.is_in_own_field(self) -> Bool { @stop >= stops.size }
+fn Game.is_in_own_field(self) -> Bool { @chart[@here].is_own() }
 
 // Returns the voyage's first field after this one that hasn't been won, going round to the start.
-fn Game.next_stop(self) -> Int? {
-  claim if result is some(stop) { @is_next(stop) } else { @has_won_all() }
+fn Game.next_unwon(self) -> Int? {
+  claim if result is some(there) { @is_next(there) } else { @has_won_all() }
 
-  start = if @is_in_own_field() { 0 } else { @stop + 1 }
+  start = if @is_in_own_field() { 0 } else { @here + 1 }
   for ahead in 0..stops.size {
-    stop = (start + ahead) % stops.size
-    if @moorings[stop] is none { return stop }
+    there = (start + ahead) % stops.size
+    if @moorings[there] is none { return there }
   }
 
   none
 }
 
-fn Game.sail_to(edit self, stop: Int) -> Text {
-  require 0 <= stop < @chart.size
+fn Game.sail_to(edit self, there: Int) -> Text {
+  require 0 <= there < @chart.size
 
-  if stop != @stop {
-    @stop = stop
-    @attempt = Attempt.new(@chart[stop].field)
+  if there != @here {
+    @here = there
+    @attempt = Attempt.new(@chart[there].field)
   }
 
   @scene()
@@ -84,8 +85,8 @@ fn Game.set_terms(edit self, proposal: Proposal) -> Text {
   }
 
   stop = proposal.stop()
-  if @chart[stops.size..].find_where(own => own.field.is_like(stop.field)) is some(at) {
-    return @sail_to(stops.size + at)
+  if @chart.find_where(other => other.is_own() and other.field.is_like(stop.field)) is some(there) {
+    return @sail_to(there)
   }
 
   @chart.push(stop)
@@ -94,13 +95,13 @@ fn Game.set_terms(edit self, proposal: Proposal) -> Text {
 }
 
 fn Game.moor(edit self) -> Text {
-  claim if (old @attempt).moor() is :won(_) { @moorings[@stop] is not none }
+  claim if (old @attempt).moor() is :won(_) { @moorings[@here] is not none }
   claim @has_logged(old self)
 
   // The reply reports the verdict, and a win on the voyage ends it exactly when all of it is won.
   spec judged = (old @attempt).moor()
   spec told = view.verdict(old @attempt, judged)
-  claim if judged is :won(_) and @stop < stops.size {
+  claim if judged is :won(_) and @here < stops.size {
     result == "{told}\n{if @has_won_all() { view.voyage_complete } else { view.sail_on }}"
   } else {
     result == told
@@ -109,10 +110,10 @@ fn Game.moor(edit self) -> Text {
   verdict = @attempt.moor()
   report = view.verdict(@attempt, verdict)
   :won(route) = verdict else return report
-  is_beaten = @moorings[@stop] is some(best) and best.length() <= route.length()
-  if not is_beaten { @moorings[@stop] = route }
+  is_beaten = @moorings[@here] is some(best) and best.length() <= route.length()
+  if not is_beaten { @moorings[@here] = route }
   if @is_in_own_field() { return report }
-  "{report}\n{if @next_stop() is none { view.voyage_complete } else { view.sail_on }}"
+  "{report}\n{if @next_unwon() is none { view.voyage_complete } else { view.sail_on }}"
 }
 
 fn Game.obey(edit self, command: Command) -> Text {
@@ -124,7 +125,7 @@ fn Game.obey(edit self, command: Command) -> Text {
     result == view.progress(@attempt)
   }
 
-  claim if succeeds and (command is :look | :field(_) | :terms(_) or @stop != old @stop) {
+  claim if succeeds and (command is :look | :field(_) | :terms(_) or @here != old @here) {
     result == @scene()
   }
 
@@ -138,11 +139,11 @@ fn Game.obey(edit self, command: Command) -> Text {
       return view.pull(@attempt.route, posts)
     }
     :moor => return @moor()
-    :hint => return @chart[@stop].hint
+    :hint => return @chart[@here].hint
     :answer => return view.answer(@attempt.field)
     :next => {
-      stop = @next_stop() else return "{@logbook()}\n{view.voyage_complete}"
-      return @sail_to(stop)
+      there = @next_unwon() else return "{@logbook()}\n{view.voyage_complete}"
+      return @sail_to(there)
     }
     :fields => return @logbook()
     :field(number) => {

@@ -120,9 +120,9 @@ test "the voyage ends with the last field to be won, whichever that is" {
 
 type FieldIndex = Int where 0 <= it < 12
 
-test "no commands make the game panic" (stop: FieldIndex, commands: List<Command>) {
+test "no commands make the game panic" (at: FieldIndex, commands: List<Command>) {
   var game = Game.new()
-  _ = game.sail_to(stop)
+  _ = game.sail_to(at)
   for command in commands {
     _ = game.obey(command) catch _ { continue }
   }

@@ -12,10 +12,10 @@ spec fn keeps_wins(before: [Route?], after: [Route?]) -> Bool {
 // A win leaves the shorter of it and the field's last entry. Nothing else in the logbook changes.
 spec fn Game.has_logged(self, before: Game) -> Bool {
   :won(route) = before.attempt.moor() else return @moorings == before.moorings
-  kept = @moorings[before.stop] else return false
-  (kept == route or kept == before.moorings[before.stop])
+  kept = @moorings[before.here] else return false
+  (kept == route or kept == before.moorings[before.here])
     and kept.steps.size <= route.steps.size
-    and @moorings == before.moorings.with_item_at(before.stop, kept)
+    and @moorings == before.moorings.with_item_at(before.here, kept)
 }
 
 // The player's own fields are no part of the voyage.
@@ -24,14 +24,14 @@ spec fn Game.has_won_all(self) -> Bool {
 }
 
 // How many fields lie between this one and that, going forward and round to the start.
-spec fn Game.fields_before(self, stop: Int) -> Int {
-  if @stop >= stops.size { return stop }
-  if stop > @stop { stop - @stop - 1 } else { stop + stops.size - @stop - 1 }
+spec fn Game.fields_before(self, there: Int) -> Int {
+  if @here >= stops.size { return there }
+  if there > @here { there - @here - 1 } else { there + stops.size - @here - 1 }
 }
 
-spec fn Game.is_next(self, stop: Int) -> Bool {
-  0 <= stop < stops.size and @moorings[stop] is none and every at in 0..stops.size {
-    if @moorings[at] is none { @fields_before(stop) <= @fields_before(at) }
+spec fn Game.is_next(self, there: Int) -> Bool {
+  0 <= there < stops.size and @moorings[there] is none and every at in 0..stops.size {
+    if @moorings[at] is none { @fields_before(there) <= @fields_before(at) }
   }
 }
 
@@ -58,20 +58,20 @@ spec fn Game.has_obeyed(self, command: Command, before: Game) -> Bool {
   is_rope_right = match command {
     :trace(moves) => @has_laid(after_moves(was.route.steps, moves), before)
     :reset => @has_laid([], before)
-    :undo => @stop == before.stop and now.earlier + [now.route] == was.earlier
-    :field(number) => @stop == number - 1 and @has_sailed(before)
+    :undo => @here == before.here and now.earlier + [now.route] == was.earlier
+    :field(number) => @here == number - 1 and @has_sailed(before)
     :next => @has_sailed(before)
-      and if before.has_won_all() { @stop == before.stop } else { before.is_next(@stop) }
+      and if before.has_won_all() { @here == before.here } else { before.is_next(@here) }
     :terms(proposal) => @has_set(proposal, before) and @has_sailed(before)
-    :rope(_) => @stop == before.stop and now.route == was.route and now.earlier == was.earlier
+    :rope(_) => @here == before.here and now.route == was.route and now.earlier == was.earlier
     :pull(_) | :moor | :hint | :answer | :fields | :look | :help | :quit =>
-      @stop == before.stop and now == was
+      @here == before.here and now == was
   }
 
   // A length lasts until another is chosen, or the ship sails to another field.
   is_length_right = match command {
     :rope(length) => now.rope == length
-    else => now.rope == if @stop == before.stop { was.rope } else { now.field.rope }
+    else => now.rope == if @here == before.here { was.rope } else { now.field.rope }
   }
 
   is_logbook_right = match command {
@@ -89,29 +89,29 @@ spec fn Game.has_obeyed(self, command: Command, before: Game) -> Bool {
 // The ship is in a field of the player's own with these terms. Only one that was already there may
 // list them in another order.
 spec fn Game.has_set(self, proposal: Proposal, before: Game) -> Bool {
-  @stop >= stops.size
+  @here >= stops.size
     and proposal.is_asked_by(@attempt.field)
-    and (@stop < before.chart.size or proposal.is_set_in(@attempt.field))
+    and (@here < before.chart.size or proposal.is_set_in(@attempt.field))
 }
 
 // Every field and win is as it was. If the ship is in a new field, that comes last and is unwon.
 spec fn Game.has_added_at_most_this_field(self, before: Game) -> Bool {
-  if @stop < before.chart.size {
+  if @here < before.chart.size {
     return @chart == before.chart and @moorings == before.moorings
   }
 
-  @chart == before.chart + [@chart[@stop]] and @moorings == before.moorings + [none]
+  @chart == before.chart + [@chart[@here]] and @moorings == before.moorings + [none]
 }
 
 // The route is now these steps, and `undo` would bring back the one before.
 spec fn Game.has_laid(self, steps: [Step], before: Game) -> Bool {
-  @stop == before.stop
+  @here == before.here
     and @attempt.route.steps == steps
     and @attempt.earlier == before.attempt.earlier + [before.attempt.route]
 }
 
 // Sailing to another field drops the rope, and staying in this one keeps it.
 spec fn Game.has_sailed(self, before: Game) -> Bool {
-  if @stop == before.stop { return @attempt == before.attempt }
+  if @here == before.here { return @attempt == before.attempt }
   @attempt.route.steps.size == 0 and @attempt.earlier.size == 0
 }

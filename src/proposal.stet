@@ -54,7 +54,9 @@ fn written(groups: [List<Post>]) -> Text {
 
 pub fn Proposal.stop(self) -> Stop {
   claim succeeds == @is_acceptable()
-  claim if succeeds { @is_set_in(result.field) and @is_asked_by(result.field) }
+  claim if succeeds {
+    @is_set_in(result.field) and @is_asked_by(result.field) and result.is_own()
+  }
 
   field = @field()
   proof listed_terms_are_asked(self, field)
@@ -62,9 +64,10 @@ pub fn Proposal.stop(self) -> Stop {
   windings = field.answer.windings
   count = windings.size.with_noun("winding", "windings")
   Stop {
-    name: "{@post_count} free {written(@freeing)}{stay}",
+    title: "Your Own Terms",
     farmer_says: "Your field, your terms. Now meet them.",
     hint: "The bosun's route has {count}, and starts with {windings[0].label()}.",
     field,
+    own_terms: "{@post_count} free {written(@freeing)}{stay}",
   }
 }

@@ -18,15 +18,15 @@ fn typed(move: Move) -> Text {
 }
 
 // Returns the game after the trial's moves, and the route made of those that it should accept.
-fn try_in_field(stop: Int, trial: Trial) -> (Game, Route) {
-  field = stops[stop].field
+fn try_in_field(at: Int, trial: Trial) -> (Game, Route) {
+  field = stops[at].field
   var game = Game.new(), route = Route.new(field.post_count()), opening = List<Winding>()
   if trial.answer_from is some(from) {
-    at = Int(from) % field.answer.windings.size
-    opening = field.answer.windings[at..] + field.answer.windings[..at]
+    first = Int(from) % field.answer.windings.size
+    opening = field.answer.windings[first..] + field.answer.windings[..first]
   }
 
-  _ = game.respond("field {stop + 1}")
+  _ = game.respond("field {at + 1}")
   for move in opening.map(winding => Move.wind(winding)) + trial.moves {
     _ = game.respond(typed(move))
     var longer = route
@@ -64,7 +64,7 @@ test "look shows the terms, the rope, its windings and what's left when it's tig
     way_home = if to_home == 0 { "" } else { ", with {to_home} more to get home" }
     terms = stop.field.terms.map(term => "  {demand(term.pulled, term.must_come_free)}")
     expect game.respond("look") == """
-      Field {at + 1} of 12: {stop.name}
+      Field {at + 1} of 12: {stop.title}
       "{stop.farmer_says}"
       {terms.join("\n")}
 
@@ -134,7 +134,7 @@ test "mooring marks each term, and wins and is logged only if all are met" (tria
       lacking = length - stop.field.rope
       expect reply
         == "The rope is {lacking} fathoms too short to reach the ship. Try undo or reset."
-      expect entry == "{at + 1} {stop.name}"
+      expect entry == "{at + 1} {stop.title}"
       continue
     }
 
@@ -152,11 +152,11 @@ test "mooring marks each term, and wins and is logged only if all are met" (tria
     ending = lines[marked.size..].join("\n")
     if marked.any(line => line.starts_with("BROKEN")) {
       expect ending == "The farmer says no. The rope is as you left it: go on, undo or reset."
-      expect entry == "{at + 1} {stop.name}"
+      expect entry == "{at + 1} {stop.title}"
     } else {
       expect ending.starts_with("MOORED, with {length} fathoms.")
       expect entry
-        == "{at + 1} {stop.name} moored with {length} fathoms (the bosun: {known_length})"
+        == "{at + 1} {stop.title} moored with {length} fathoms (the bosun: {known_length})"
     }
   }
 }

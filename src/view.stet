@@ -68,9 +68,9 @@ pub fn progress(attempt: Attempt) -> Text {
 pub fn scene(at: Int, stop: Stop, attempt: Attempt) -> Text {
   claim result.ends_with(progress(attempt))
 
-  title = if at < stops.size { " of {stops.size}: {stop.name}" } else { ": Your Own Terms" }
+  out_of = if stop.is_own() { "" } else { " of {stops.size}" }
   """
-    Field {at + 1}{title}
+    Field {at + 1}{out_of}: {stop.title}
     "{stop.farmer_says}"
     {attempt.field.terms.map(term => "  {term_text(term)}").join("\n")}
 
@@ -164,7 +164,9 @@ pub fn logbook(chart: [Stop], moorings: [Route?]) -> Text {
       ""
     }
 
-    lines.push("{"{at + 1}".pad_start(3)}  {stop.name.pad_end(22)}  {note}".trim_end())
+    // A player's fields all have one title, so they're told apart by their terms.
+    name = stop.own_terms else stop.title
+    lines.push("{"{at + 1}".pad_start(3)}  {name.pad_end(22)}  {note}".trim_end())
   }
 
   lines.join("\n")

@@ -4,7 +4,17 @@ import ./field { Field, list_terms }
 import ./route { PostCount }
 import ./windings { Post }
 
-pub data Stop { name: Text, farmer_says: Text, hint: Text, field: Field }
+// A field and the words that go with it.
+pub data Stop {
+  title: Text,
+  farmer_says: Text,
+  hint: Text,
+  field: Field,
+  own_terms: Text? = none,  // written out, if the player set them
+}
+
+// A player's own field is no part of the voyage.
+pub fn Stop.is_own(self) -> Bool { @own_terms is not none }
 
 // This is worked out as the program is built, so a wrong or long answer stops the build.
 fn field(posts: PostCount, frees: [List<Post>], holds: [List<Post>], answer: Str) -> Field {
@@ -15,44 +25,44 @@ fn field(posts: PostCount, frees: [List<Post>], holds: [List<Post>], answer: Str
 
 pub const stops: List<Stop> = [
   Stop {
-    name: "The Lone Post",
+    title: "The Lone Post",
     farmer_says: "Tie up if you must. When I pull that post, I want you gone.",
     hint: "Go round the post: type n e s w, and then moor.",
     field: field(1, frees: [[:a]], holds: [], answer: "A"),
   },
   Stop {
-    name: "Belt and Braces",
+    title: "Belt and Braces",
     farmer_says: "My posts are rotten. Don't you drift off unless both come out.",
     hint: "Each post needs a winding of its own. One big loop can make both.",
     field: field(2, frees: [[:a, :b]], holds: [[:a], [:b]], answer: "A B"),
   },
   Stop {
-    name: "Either Will Do",
+    title: "Either Will Do",
     farmer_says: "I'll pull whichever post is nearer, and I'm only pulling one.",
     hint: "Wind A and later unwind it, with B in between so that they can't cancel.\n"
       + "Then B needs unwinding too.",
     field: field(2, frees: [[:a], [:b]], holds: [], answer: "A B A' B'"),
   },
   Stop {
-    name: "The Goat's Post",
+    title: "The Goat's Post",
     farmer_says: "Either end post lets you go. The goat pulls up B daily, so that mustn't.",
     hint: "Pulling a post does nothing if the rope never went behind it.",
     field: field(3, frees: [[:a], [:c]], holds: [[:b]], answer: "A C A' C'"),
   },
   Stop {
-    name: "The Gatepost",
+    title: "The Gatepost",
     farmer_says: "You go when I pull the gatepost, A, and either of the others with it.",
     hint: "Two hitches, one after the other, hold until both have let go.",
     field: field(3, frees: [[:a, :b], [:a, :c]], holds: [[:a], [:b, :c]], answer: "A B C B' C'"),
   },
   Stop {
-    name: "The Twins",
+    title: "The Twins",
     farmer_says: "I can send you off by pulling C. The twins must pull A and B together.",
     hint: "Treat A B as one fat post. To unwind it, go backward: B' A'.",
     field: field(3, frees: [[:c], [:a, :b]], holds: [[:a], [:b]], answer: "A B C B' A' C'"),
   },
   Stop {
-    name: "A Show of Hands",
+    title: "A Show of Hands",
     farmer_says: "Three of us farm here, with a post each. Any two can vote you off.",
     hint: "Wind each post once and unwind it once, so that every two are interlocked.",
     field: field(
@@ -63,7 +73,7 @@ pub const stops: List<Stop> = [
     ),
   },
   Stop {
-    name: "Two Households",
+    title: "Two Households",
     farmer_says: "A and B are ours, C and D the miller's. It takes a post from each house.",
     hint: "Tie one hitch that either of A and B slips, and another for C and D.",
     field: field(
@@ -74,7 +84,7 @@ pub const stops: List<Stop> = [
     ),
   },
   Stop {
-    name: "Crossed Teams",
+    title: "Crossed Teams",
     farmer_says: "The oxen pull A and C, the horses B and D. Either whole team frees you.",
     hint: "There are two fat posts here, A C and B D, and either will do.",
     field: field(
@@ -85,7 +95,7 @@ pub const stops: List<Stop> = [
     ),
   },
   Stop {
-    name: "The Last Post Standing",
+    title: "The Last Post Standing",
     farmer_says: "Hold while any two posts stand. One alone mustn't keep you.",
     hint: "What won the show of hands will stretch to four posts.",
     field: field(
@@ -96,14 +106,14 @@ pub const stops: List<Stop> = [
     ),
   },
   Stop {
-    name: "Hair Trigger",
+    title: "Hair Trigger",
     farmer_says: "Storm's coming. Any one of the three, and you're away.",
     hint: "A B A' B' vanishes when A or B is pulled. Treat all of it as one fat post,\n"
       + "and pair that with C. It takes ten windings.",
     field: field(3, frees: [[:a], [:b], [:c]], holds: [], answer: "A B A' C A B' A' B C' B'"),
   },
   Stop {
-    name: "Harvest Home",
+    title: "Harvest Home",
     farmer_says: "The reapers start at dawn. Whichever post they pull first, you go.",
     hint: "Make one fat post that A or B slips, and another that C or D slips.\n"
       + "Either will do. It takes sixteen windings.",

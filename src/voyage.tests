@@ -3,9 +3,9 @@ import ./route { Route, loop_through }
 import ./windings { comes_free }
 
 // What each farmer says, worked out from the words and not from the list of terms.
-fn farmer_wants_ship_gone(name: Str, pulled: [Post]) -> Bool {
+fn farmer_wants_ship_gone(title: Str, pulled: [Post]) -> Bool {
   (a, b, c, d) = (pulled.has(:a), pulled.has(:b), pulled.has(:c), pulled.has(:d))
-  match name {
+  match title {
     "The Lone Post" => a
     "Belt and Braces" => a and b
     "Either Will Do" => a or b
@@ -17,7 +17,7 @@ fn farmer_wants_ship_gone(name: Str, pulled: [Post]) -> Bool {
     "Crossed Teams" => (a and c) or (b and d)
     "The Last Post Standing" => pulled.size >= 3
     "Hair Trigger" | "Harvest Home" => pulled.size >= 1
-    else => panic("{name} needs a line here")
+    else => panic("{title} needs a line here")
   }
 }
 
@@ -34,7 +34,7 @@ test "the terms and the answer match the farmer's words, whichever posts are pul
   stop = stops[each(0..stops.size)]
   for bits in 0..(1 << stop.field.post_count()) {
     pulled = Post.all.filter(post => (bits & (1 << Int(post))) != 0)
-    is_wanted_gone = farmer_wants_ship_gone(stop.name, pulled)
+    is_wanted_gone = farmer_wants_ship_gone(stop.title, pulled)
     settling = stop.field.terms.filter(term => settles(term, pulled))
     expect not settling.is_empty()
     expect settling.all(term => term.must_come_free == is_wanted_gone)
