@@ -27,13 +27,13 @@ spec fn fits(route: Route, field: Field, rope: Int) -> Bool {
   route.post_count == field.answer.post_count and route.steps.size <= rope
 }
 
-pub spec fn longest_rope(field: Field) -> Int { max(field.rope, max_rope) }
+pub spec fn longest_rope(field: Field) -> Int { max(field.usual_rope, max_rope) }
 
 pub fn Attempt.new(field: Field) -> Attempt {
   claim result.field == field and result.route.steps.is_empty() and result.earlier.is_empty()
-  claim result.rope == field.rope
+  claim result.rope == field.usual_rope
 
-  Attempt { field, rope: field.rope, route: Route.new(field.post_count()) }
+  Attempt { field, rope: field.usual_rope, route: Route.new(field.post_count()) }
 }
 
 pub fn Attempt.choose_rope(edit self, length: RopeLength) {

@@ -8,7 +8,7 @@ part bosun_proofs
 import ./commands { read_moves }
 import ./field { Term, meets }
 import ./route { PostCount, Route }
-import ./windings { Post, comes_free, frees, includes, is_within, pulling_more_never_catches }
+import ./windings { Post, comes_free, frees, is_subset, is_within, pulling_more_never_catches }
 
 const hitches: Str = embed "hitches.txt"
 

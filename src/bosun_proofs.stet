@@ -57,7 +57,7 @@ fn behavior_of(route: Route) -> Behavior {
 fn widened(behavior: Behavior, group: [Post]) -> Behavior {
   claim every at in 0..16 { result[at] == (behavior[at] or is_within(group, pulls[at])) }
 
-  List.filled_by(16, at => behavior[at] or includes(pulls[at], group))
+  List.filled_by(16, at => behavior[at] or is_subset(group, pulls[at]))
 }
 
 spec fn is_complete(known: [Behavior], post_count: Int) -> Bool {
@@ -79,13 +79,13 @@ fn check_complete(known: [Behavior], post_count: Int) -> Bool {
   })
 }
 
-pub spec fn includes_any(pulled: [Post], groups: [List<Post>]) -> Bool {
+pub spec fn any_is_within(groups: [List<Post>], pulled: [Post]) -> Bool {
   any group in groups { is_within(group, pulled) }
 }
 
 // The behavior of a rope that's freed by just the pulls that include one of the groups.
 spec fn freed_by(groups: [List<Post>]) -> Behavior {
-  claim every at in 0..16 { result[at] == includes_any(pulls[at], groups) }
+  claim every at in 0..16 { result[at] == any_is_within(groups, pulls[at]) }
 
   last = groups.last() else return never_free
   widened(freed_by(groups[..groups.size - 1]), pulls[place_of(last)])
@@ -105,7 +105,7 @@ pub spec fn has_hitch_for(post_count: PostCount, terms: [Term]) -> Bool {
 
 pub proof fn some_hitch_meets(post_count: PostCount, groups: [List<Post>], terms: [Term]) {
   require groups.size > 0, every group in groups { is_group(group, post_count) }
-  require every term in terms { term.must_come_free == includes_any(term.pulled, groups) }
+  require every term in terms { term.must_come_free == any_is_within(groups, term.pulled) }
   claim has_hitch_for(post_count, terms)
 
   book = books[post_count - 1]
@@ -121,7 +121,7 @@ pub proof fn some_hitch_meets(post_count: PostCount, groups: [List<Post>], terms
       twin = pulls[place_of(term.pulled)]
       pulling_more_never_catches(route.windings, twin, term.pulled)
       pulling_more_never_catches(route.windings, term.pulled, twin)
-      prove includes_any(twin, groups) == includes_any(term.pulled, groups)
+      prove any_is_within(groups, twin) == any_is_within(groups, term.pulled)
     }
   }
 }

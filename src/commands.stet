@@ -90,9 +90,9 @@ fn read_posts(words: [Word]) -> List<Post>? {
 // Reads terms such as "3 free a or b c stay b".
 fn read_terms(words: [Word]) -> Proposal {
   [number, Word { text: "free", .. }, ..] = words else fail Refusal.malformed_terms
-  (freeing, holding) = match words[2..].split_where(word => word.text == "stay") {
-    [free] => (read_groups(free), Groups {})
-    [free, stay] => (read_groups(free), read_groups(stay))
+  (free_groups, stay_groups) = match words[2..].split_where(word => word.text == "stay") {
+    [free_part] => (read_groups(free_part), Groups {})
+    [free_part, stay_part] => (read_groups(free_part), read_groups(stay_part))
     else => fail Refusal.malformed_terms
   }
 
@@ -102,9 +102,9 @@ fn read_terms(words: [Word]) -> Proposal {
     none
   }
 
-  if freeing.has_unclear_comma or holding.has_unclear_comma { fail Refusal.unclear_comma }
+  if free_groups.has_unclear_comma or stay_groups.has_unclear_comma { fail Refusal.unclear_comma }
   post_count = count else fail Refusal.wrong_post_count
-  Proposal { post_count, freeing: freeing.distinct, holding: holding.distinct }
+  Proposal { post_count, free_groups: free_groups.distinct, stay_groups: stay_groups.distinct }
 }
 
 // An unclear comma is only noted here, since a wrong form later in the line is refused first.

@@ -111,10 +111,10 @@ test "no text makes the reader panic" (text: Text) {
 }
 
 expect read_command("Terms 3, free C and B or a or BC stay b or b")
-  == :terms(Proposal { post_count: 3, freeing: [[:b, :c], [:a]], holding: [[:b]] })
+  == :terms(Proposal { post_count: 3, free_groups: [[:b, :c], [:a]], stay_groups: [[:b]] })
 
 expect read_command("terms 1 free nothing D")
-  == :terms(Proposal { post_count: 1, freeing: [[:d]], holding: [] })
+  == :terms(Proposal { post_count: 1, free_groups: [[:d]], stay_groups: [] })
 
 expect read_command("terms3 free A") fails :not_understood
 

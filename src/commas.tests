@@ -35,10 +35,10 @@ test "a list before or is refused, and every other comma is read as a space" (
   // The groups are split between free and stay at each place in turn.
   groups = [first] + others
   for split in 1..=groups.size {
-    (free, stay) = (groups[..split], groups[split..])
-    line =
-      "terms {number} free{typed(free)}{if stay.is_empty() { "" } else { "stay" }}{typed(stay)}"
-    before_or = free[..split - 1] + stay.first_items(max(stay.size - 1, 0))
+    (free_groups, stay_groups) = (groups[..split], groups[split..])
+    stay_part = if stay_groups.is_empty() { "" } else { "stay{typed(stay_groups)}" }
+    line = "terms {number} free{typed(free_groups)}{stay_part}"
+    before_or = free_groups[..split - 1] + stay_groups.first_items(max(stay_groups.size - 1, 0))
     var game = copy start, plain = copy start
     reply = game.respond(if split % 2 == 0 { line.upper_ascii() } else { line })
     if before_or.any(group => group.is_a_list()) {

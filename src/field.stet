@@ -13,37 +13,37 @@ pub fn Term.is_met_by(self, route: Route) -> Bool {
 }
 
 // The first term in every field is that the rope holds while all of the posts stand.
-pub spec fn lists(terms: [Term], freeing: [List<Post>], holding: [List<Post>]) -> Bool {
-  terms.size == 1 + freeing.size + holding.size and every at, term in terms {
+pub spec fn lists(terms: [Term], free_groups: [List<Post>], stay_groups: [List<Post>]) -> Bool {
+  terms.size == 1 + free_groups.size + stay_groups.size and every at, term in terms {
     if at == 0 {
       term.pulled.size == 0 and not term.must_come_free
-    } else if at <= freeing.size {
-      term.pulled == freeing[at - 1] and term.must_come_free
+    } else if at <= free_groups.size {
+      term.pulled == free_groups[at - 1] and term.must_come_free
     } else {
-      term.pulled == holding[at - 1 - freeing.size] and not term.must_come_free
+      term.pulled == stay_groups[at - 1 - free_groups.size] and not term.must_come_free
     }
   }
 }
 
-pub fn list_terms(freeing: [List<Post>], holding: [List<Post>]) -> List<Term> {
-  claim lists(result, freeing, holding)
+pub fn list_terms(free_groups: [List<Post>], stay_groups: [List<Post>]) -> List<Term> {
+  claim lists(result, free_groups, stay_groups)
 
   var terms: List<Term> = [Term { pulled: [], must_come_free: false }]
-  for pulled in freeing { terms.push(Term { pulled, must_come_free: true }) }
-  for pulled in holding { terms.push(Term { pulled, must_come_free: false }) }
+  for pulled in free_groups { terms.push(Term { pulled, must_come_free: true }) }
+  for pulled in stay_groups { terms.push(Term { pulled, must_come_free: false }) }
   terms
 }
 
 pub type Field {
   pub readonly terms: List<Term>,
-  pub readonly rope: Int,
+  pub readonly usual_rope: Int,
   pub readonly answer: Route,
 }
-  // The rope is long enough for a known answer.
-  claim wins(@answer, @terms, @rope)
+  // The usual rope is long enough for a known answer.
+  claim wins(@answer, @terms, @usual_rope)
 
   // It's the least even number of fathoms that's at least half as long again as that answer.
-  claim @rope % 2 == 0 and 2 * (@rope - 2) < 3 * @answer.steps.size <= 2 * @rope
+  claim @usual_rope % 2 == 0 and 2 * (@usual_rope - 2) < 3 * @answer.steps.size <= 2 * @usual_rope
 
   // The bosun can do no better than that answer.
   claim is_unbeaten(@answer, @terms)
@@ -91,8 +91,8 @@ pub fn Field.answered_by(terms: [Term], answer: Route) -> Field? {
   if not (answer.is_home() and terms.all(term => term.is_met_by(answer))) { return none }
 
   // Half as much again leaves room for other answers. A loop's length is always even.
-  rope = answer.length() + (answer.length() / 2).round_up(2)
-  Field { terms, rope, answer }
+  usual_rope = answer.length() + (answer.length() / 2).round_up(2)
+  Field { terms, usual_rope, answer }
 }
 
 pub fn Field.post_count(self) -> PostCount { @answer.post_count }

@@ -15,10 +15,10 @@ fn is_win(text: Str) -> Bool {
   field = field_answered_by("A B A' B'") else panic("this is an answer")
   var route = Route.new(3)
   for move in read_moves(text) else panic("these are moves") { route.make(move) }
-  field.is_won_by(route, field.rope)
+  field.is_won_by(route, field.usual_rope)
 }
 
-expect field_answered_by("A B A' B'")?.rope == 22
+expect field_answered_by("A B A' B'")?.usual_rope == 22
 
 test "there's no field without an answer" {
   expect field_answered_by(each("", "A B", "A B A' B' D", "w")) is none

@@ -110,8 +110,8 @@ fn Game.moor(edit self) -> Text {
   verdict = @attempt.moor()
   report = view.verdict(@attempt, verdict)
   :won(route) = verdict else return report
-  is_beaten = @moorings[@here] is some(best) and best.length() <= route.length()
-  if not is_beaten { @moorings[@here] = route }
+  is_shortest_yet = @moorings[@here] is not some(best) or route.length() < best.length()
+  if is_shortest_yet { @moorings[@here] = route }
   if @is_in_own_field() { return report }
   "{report}\n{if @next_unwon() is none { view.voyage_complete } else { view.sail_on }}"
 }

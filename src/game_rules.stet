@@ -71,7 +71,7 @@ spec fn Game.has_obeyed(self, command: Command, before: Game) -> Bool {
   // A length lasts until another is chosen, or the ship sails to another field.
   is_length_right = match command {
     :rope(length) => now.rope == length
-    else => now.rope == if @here == before.here { was.rope } else { now.field.rope }
+    else => now.rope == if @here == before.here { was.rope } else { now.field.usual_rope }
   }
 
   is_logbook_right = match command {

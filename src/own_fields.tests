@@ -4,7 +4,7 @@ import ./game { Game }
 
 type Group = Int where 1 <= it <= 15
 type Number = Int where 0 <= it <= 5
-data Typed { number: Number, first: Group, free: List<Group>, stay: List<Group> }
+data Typed { number: Number, first: Group, free_groups: List<Group>, stay_groups: List<Group> }
 
 fn letters(group: Int) -> List<Text> {
   ["A", "B", "C", "D"].filter(letter => (group & (1 << (letter[0] - 'A'))) != 0).map(it => "{it}")
@@ -24,26 +24,27 @@ fn demand(group: Int, outcome: Str) -> Text {
   "  Pull {names}: the ship must {outcome}."
 }
 
-data Own { number: Int, free: List<Int>, stay: List<Int> }
+data Own { number: Int, free_groups: List<Int>, stay_groups: List<Int> }
 
 fn Own.name(self) -> Text {
-  "{@number} free {spelled(@free)}{if @stay.is_empty() { "" } else { " stay {spelled(@stay)}" }}"
+  stay_part = if @stay_groups.is_empty() { "" } else { " stay {spelled(@stay_groups)}" }
+  "{@number} free {spelled(@free_groups)}{stay_part}"
 }
 
 fn Own.refusal(self) -> Text? {
   if not (1 <= @number <= 4) { return "A field has from 1 to 4 posts." }
   for post in @number..4 {
-    if (@free + @stay).any(group => (group & (1 << post)) != 0) {
+    if (@free_groups + @stay_groups).any(group => (group & (1 << post)) != 0) {
       return "That field would have no post {letters(1 << post)[0]}."
     }
   }
 
-  if @stay.has((1 << @number) - 1) { return "No rope holds once every post is pulled." }
-  for free in @free {
-    for stay in @stay {
-      if (stay & free) == free {
+  if @stay_groups.has((1 << @number) - 1) { return "No rope holds once every post is pulled." }
+  for free_group in @free_groups {
+    for stay_group in @stay_groups {
+      if (stay_group & free_group) == free_group {
         return "No rope can meet both of these terms:\n"
-          + "{demand(free, "come free")}\n{demand(stay, "stay")}"
+          + "{demand(free_group, "come free")}\n{demand(stay_group, "stay")}"
       }
     }
   }
@@ -51,14 +52,16 @@ fn Own.refusal(self) -> Text? {
   none
 }
 
-fn Own.key(self) -> (Int, Set<Int>, Set<Int>) { (@number, Set.of(@free), Set.of(@stay)) }
+fn Own.key(self) -> (Int, Set<Int>, Set<Int>) {
+  (@number, Set.of(@free_groups), Set.of(@stay_groups))
+}
 
 fn each_once(groups: [Int]) -> List<Int> { Set.of(groups).keys() }
 
 fn Own.heading(self, number: Int) -> Text {
   terms = [demand(0, "stay")]
-    + each_once(@free).map(group => demand(group, "come free"))
-    + each_once(@stay).map(group => demand(group, "stay"))
+    + each_once(@free_groups).map(group => demand(group, "come free"))
+    + each_once(@stay_groups).map(group => demand(group, "stay"))
 
   "Field {number}: Your Own Terms\n\"Your field, your terms. Now meet them.\"\n"
     + "{terms.join("\n")}\n\n"
@@ -86,14 +89,18 @@ test "terms are refused, numbered and listed as the model says, and answers win"
 ) {
   var game = Game.new(), fields = List<Own>(), book = game.respond("fields")
   for typed in lines {
-    free = ([typed.first] + typed.free).map(group => Int(group))
-    stay = typed.stay.map(group => Int(group))
+    free_groups = ([typed.first] + typed.free_groups).map(group => Int(group))
+    stay_groups = typed.stay_groups.map(group => Int(group))
 
     // Stay groups often clash, so each line is tried without them too, and then backward.
     for own in [
-      Own { number: typed.number, free, stay },
-      Own { number: typed.number, free, stay: [] },
-      Own { number: typed.number, free: free.reversed(), stay: stay.reversed() },
+      Own { number: typed.number, free_groups, stay_groups },
+      Own { number: typed.number, free_groups, stay_groups: [] },
+      Own {
+        number: typed.number,
+        free_groups: free_groups.reversed(),
+        stay_groups: stay_groups.reversed(),
+      },
     ] {
       before = game
       reply = game.respond("terms {own.name()}")
@@ -109,7 +116,12 @@ test "terms are refused, numbered and listed as the model says, and answers win"
         expect reply.starts_with(own.heading(number))
 
         length = win_by_answer(edit game)
-        name = Own { ..own, free: each_once(own.free), stay: each_once(own.stay) }.name()
+        name = Own {
+          ..own,
+          free_groups: each_once(own.free_groups),
+          stay_groups: each_once(own.stay_groups),
+        }.name()
+
         book.add("\n{"{number}".pad_start(3)}  {name.pad_end(22)}  ")
         book.add("moored with {length} fathoms (the bosun: {length})")
       }
@@ -133,10 +145,10 @@ fn choices_of_groups(number: Int) -> List<List<Int>> {
 test "whichever groups are to free the ship, every other pull can be made to hold her" {
   var game = Game.new(), count = 0
   for number in 1..=4 {
-    for free in choices_of_groups(number)[1..] {
+    for free_groups in choices_of_groups(number)[1..] {
       all = List.filled_by((1 << number) - 1, at => at + 1)
-      stay = all.filter(group => free.all(chosen => (group & chosen) != chosen))
-      own = Own { number, free, stay }
+      stay_groups = all.filter(group => free_groups.all(chosen => (group & chosen) != chosen))
+      own = Own { number, free_groups, stay_groups }
       count += 1
       expect game.respond("terms {own.name()}").starts_with(own.heading(12 + count))
       _ = win_by_answer(edit game)

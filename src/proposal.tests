@@ -5,15 +5,19 @@ fn groups(text: Str) -> List<List<Post>> {
   text.words().map(word => Post.all.filter(post => word.contains(post.letter)))
 }
 
-fn field_for(post_count: PostCount, freeing: Str, holding: Str) -> Field {
-  Proposal { post_count, freeing: groups(freeing), holding: groups(holding) }.field()
+fn field_for(post_count: PostCount, free_groups: Str, stay_groups: Str) -> Field {
+  Proposal {
+    post_count,
+    free_groups: groups(free_groups),
+    stay_groups: groups(stay_groups),
+  }.field()
 }
 
 test "the field has the terms in order, a shortest route and the usual rope" {
   field = field_for(3, "BC A", "B")
   expect field.terms.map(term => (term.pulled, term.must_come_free))
     == [([], false), ([:b, :c], true), ([:a], true), ([:b], false)]
-  expect field.post_count() == 3 and field.answer.length() == 18 and field.rope == 28
+  expect field.post_count() == 3 and field.answer.length() == 18 and field.usual_rope == 28
 }
 
 expect field_for(4, "AB AC AD BC BD CD", "A B C D").answer.length() == 58
@@ -41,25 +45,26 @@ test "terms on up to three posts are accepted unless they clash, and then the an
   post_count: PostCount = each(1, 2, 3)
   all = groups("A B AB C AC BC ABC")[..(1 << post_count) - 1]
   for choice in 0..3.pow(all.size) {
-    var freeing = List<List<Post>>(), holding = List<List<Post>>()
+    var free_groups = List<List<Post>>(), stay_groups = List<List<Post>>()
     for at, group in all {
       digit = choice / 3.pow(at) % 3
-      if digit == 1 { freeing.push(group) } else if digit == 2 { holding.push(group) }
+      if digit == 1 { free_groups.push(group) } else if digit == 2 { stay_groups.push(group) }
     }
 
-    if freeing.is_empty() { continue }
-    is_impossible = holding.any(stay => {
-      stay.size == post_count or freeing.any(free => free.all(post => stay.has(post)))
+    if free_groups.is_empty() { continue }
+    is_impossible = stay_groups.any(stay_group => {
+      stay_group.size == post_count
+        or free_groups.any(free_group => free_group.all(post => stay_group.has(post)))
     })
 
-    field = Proposal { post_count, freeing, holding }.field() catch _ {
+    field = Proposal { post_count, free_groups, stay_groups }.field() catch _ {
       expect is_impossible
       continue
     }
 
     windings = field.answer.windings
     expect not is_impossible and cancel_on_paper(windings) != "nothing"
-    expect freeing.all(group => cancel_on_paper(windings, group) == "nothing")
-    expect holding.all(group => cancel_on_paper(windings, group) != "nothing")
+    expect free_groups.all(group => cancel_on_paper(windings, group) == "nothing")
+    expect stay_groups.all(group => cancel_on_paper(windings, group) != "nothing")
   }
 }

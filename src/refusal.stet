@@ -24,4 +24,4 @@ pub type Refusal =
   // No field can have these terms.
   | post_beyond_count(Post)
   | every_post_pulled
-  | clash(freeing: List<Post>, holding: List<Post>)
+  | clash(free_group: List<Post>, stay_group: List<Post>)

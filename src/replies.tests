@@ -31,7 +31,7 @@ fn try_in_field(at: Int, trial: Trial) -> (Game, Route) {
     _ = game.respond(typed(move))
     var longer = route
     longer.make(move) catch _ { continue }
-    if longer.length() <= field.rope { route = longer }
+    if longer.length() <= field.usual_rope { route = longer }
   }
 
   (game, route)
@@ -69,7 +69,7 @@ test "look shows the terms, the rope, its windings and what's left when it's tig
       {terms.join("\n")}
 
       {picture.draw(route)}
-      Rope used:    {route.length()} of {stop.field.rope} fathoms{way_home}
+      Rope used:    {route.length()} of {stop.field.usual_rope} fathoms{way_home}
       Windings:     {written(route.windings)}
       Drawn tight:  {cancel_on_paper(route.windings)}
       """
@@ -130,8 +130,8 @@ test "mooring marks each term, and wins and is logged only if all are met" (tria
     (length, known_length) = (whole.length(), stop.field.answer.length())
     reply = game.respond("moor")
     entry = game.respond("fields").lines()[at].words().list().join(" ")
-    if length > stop.field.rope {
-      lacking = length - stop.field.rope
+    if length > stop.field.usual_rope {
+      lacking = length - stop.field.usual_rope
       expect reply
         == "The rope is {lacking} fathoms too short to reach the ship. Try undo or reset."
       expect entry == "{at + 1} {stop.title}"

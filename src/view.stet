@@ -205,10 +205,10 @@ pub fn refusal(reason: Refusal) -> Text {
     :too_short_for_route(needed) => "You've already laid {needed} fathoms. Try undo or reset first."
     :post_beyond_count(post) => "That field would have no post {post.letter}."
     :every_post_pulled => "No rope holds once every post is pulled."
-    :clash(freeing, holding) => """
+    :clash(free_group, stay_group) => """
       No rope can meet both of these terms:
-        {term_text(Term { pulled: freeing, must_come_free: true })}
-        {term_text(Term { pulled: holding, must_come_free: false })}
+        {term_text(Term { pulled: free_group, must_come_free: true })}
+        {term_text(Term { pulled: stay_group, must_come_free: false })}
       """
   }
 }

@@ -17,9 +17,14 @@ pub data Stop {
 pub fn Stop.is_own(self) -> Bool { @own_terms is not none }
 
 // This is worked out as the program is built, so a wrong or long answer stops the build.
-fn field(posts: PostCount, frees: [List<Post>], holds: [List<Post>], answer: Str) -> Field {
+fn field(
+  posts: PostCount,
+  free_groups: [List<Post>],
+  stay_groups: [List<Post>],
+  answer: Str,
+) -> Field {
   moves = read_moves(answer) else panic("an answer is written as moves")
-  Field.new(posts, list_terms(frees, holds), moves)
+  Field.new(posts, list_terms(free_groups, stay_groups), moves)
     else panic("a field's answer is a shortest route that meets its terms")
 }
 
@@ -28,38 +33,48 @@ pub const stops: List<Stop> = [
     title: "The Lone Post",
     farmer_says: "Tie up if you must. When I pull that post, I want you gone.",
     hint: "Go round the post: type n e s w, and then moor.",
-    field: field(1, frees: [[:a]], holds: [], answer: "A"),
+    field: field(1, free_groups: [[:a]], stay_groups: [], answer: "A"),
   },
   Stop {
     title: "Belt and Braces",
     farmer_says: "My posts are rotten. Don't you drift off unless both come out.",
     hint: "Each post needs a winding of its own. One big loop can make both.",
-    field: field(2, frees: [[:a, :b]], holds: [[:a], [:b]], answer: "A B"),
+    field: field(2, free_groups: [[:a, :b]], stay_groups: [[:a], [:b]], answer: "A B"),
   },
   Stop {
     title: "Either Will Do",
     farmer_says: "I'll pull whichever post is nearer, and I'm only pulling one.",
     hint: "Wind A and later unwind it, with B in between so that they can't cancel.\n"
       + "Then B needs unwinding too.",
-    field: field(2, frees: [[:a], [:b]], holds: [], answer: "A B A' B'"),
+    field: field(2, free_groups: [[:a], [:b]], stay_groups: [], answer: "A B A' B'"),
   },
   Stop {
     title: "The Goat's Post",
     farmer_says: "Either end post lets you go. The goat pulls up B daily, so that mustn't.",
     hint: "Pulling a post does nothing if the rope never went behind it.",
-    field: field(3, frees: [[:a], [:c]], holds: [[:b]], answer: "A C A' C'"),
+    field: field(3, free_groups: [[:a], [:c]], stay_groups: [[:b]], answer: "A C A' C'"),
   },
   Stop {
     title: "The Gatepost",
     farmer_says: "You go when I pull the gatepost, A, and either of the others with it.",
     hint: "Two hitches, one after the other, hold until both have let go.",
-    field: field(3, frees: [[:a, :b], [:a, :c]], holds: [[:a], [:b, :c]], answer: "A B C B' C'"),
+    field: field(
+      3,
+      free_groups: [[:a, :b], [:a, :c]],
+      stay_groups: [[:a], [:b, :c]],
+      answer: "A B C B' C'",
+    ),
   },
   Stop {
     title: "The Twins",
     farmer_says: "I can send you off by pulling C. The twins must pull A and B together.",
     hint: "Treat A B as one fat post. To unwind it, go backward: B' A'.",
-    field: field(3, frees: [[:c], [:a, :b]], holds: [[:a], [:b]], answer: "A B C B' A' C'"),
+    field: field(
+      3,
+      free_groups: [[:c], [:a, :b]],
+      stay_groups: [[:a], [:b]],
+      answer: "A B C B' A' C'",
+    ),
   },
   Stop {
     title: "A Show of Hands",
@@ -67,8 +82,8 @@ pub const stops: List<Stop> = [
     hint: "Wind each post once and unwind it once, so that every two are interlocked.",
     field: field(
       3,
-      frees: [[:a, :b], [:a, :c], [:b, :c]],
-      holds: [[:a], [:b], [:c]],
+      free_groups: [[:a, :b], [:a, :c], [:b, :c]],
+      stay_groups: [[:a], [:b], [:c]],
       answer: "A B C A' B' C'",
     ),
   },
@@ -78,8 +93,8 @@ pub const stops: List<Stop> = [
     hint: "Tie one hitch that either of A and B slips, and another for C and D.",
     field: field(
       4,
-      frees: [[:a, :c], [:a, :d], [:b, :c], [:b, :d]],
-      holds: [[:a, :b], [:c, :d]],
+      free_groups: [[:a, :c], [:a, :d], [:b, :c], [:b, :d]],
+      stay_groups: [[:a, :b], [:c, :d]],
       answer: "A B A' D C D' C' B'",
     ),
   },
@@ -89,8 +104,8 @@ pub const stops: List<Stop> = [
     hint: "There are two fat posts here, A C and B D, and either will do.",
     field: field(
       4,
-      frees: [[:a, :c], [:b, :d]],
-      holds: [[:a, :b], [:a, :d], [:b, :c], [:c, :d]],
+      free_groups: [[:a, :c], [:b, :d]],
+      stay_groups: [[:a, :b], [:a, :d], [:b, :c], [:c, :d]],
       answer: "A B C B' D' C' B' A' B D",
     ),
   },
@@ -100,8 +115,8 @@ pub const stops: List<Stop> = [
     hint: "What won the show of hands will stretch to four posts.",
     field: field(
       4,
-      frees: [[:a, :b, :c], [:a, :b, :d], [:a, :c, :d], [:b, :c, :d]],
-      holds: [[:a, :b], [:a, :c], [:a, :d], [:b, :c], [:b, :d], [:c, :d]],
+      free_groups: [[:a, :b, :c], [:a, :b, :d], [:a, :c, :d], [:b, :c, :d]],
+      stay_groups: [[:a, :b], [:a, :c], [:a, :d], [:b, :c], [:b, :d], [:c, :d]],
       answer: "A B C D A' B' C' D'",
     ),
   },
@@ -110,7 +125,12 @@ pub const stops: List<Stop> = [
     farmer_says: "Storm's coming. Any one of the three, and you're away.",
     hint: "A B A' B' vanishes when A or B is pulled. Treat all of it as one fat post,\n"
       + "and pair that with C. It takes ten windings.",
-    field: field(3, frees: [[:a], [:b], [:c]], holds: [], answer: "A B A' C A B' A' B C' B'"),
+    field: field(
+      3,
+      free_groups: [[:a], [:b], [:c]],
+      stay_groups: [],
+      answer: "A B A' C A B' A' B C' B'",
+    ),
   },
   Stop {
     title: "Harvest Home",
@@ -119,8 +139,8 @@ pub const stops: List<Stop> = [
       + "Either will do. It takes sixteen windings.",
     field: field(
       4,
-      frees: [[:a], [:b], [:c], [:d]],
-      holds: [],
+      free_groups: [[:a], [:b], [:c], [:d]],
+      stay_groups: [],
       answer: "A B A' C D C' D' A B' A' B D C D' C' B'",
     ),
   },

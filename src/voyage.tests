@@ -49,14 +49,14 @@ test "the terms name only posts that are in their field" {
 
 test "no field is won by staying at the ship" {
   stop = stops[each(0..stops.size)]
-  expect not stop.field.is_won_by(Route.new(stop.field.post_count()), stop.field.rope)
+  expect not stop.field.is_won_by(Route.new(stop.field.post_count()), stop.field.usual_rope)
 }
 
 // A change to how moves are laid, or to an answer, would change what every player is given.
 test "each field's known answer and rope" {
   expect stops.map(stop => stop.field.answer.length())
     == [4, 6, 14, 20, 16, 18, 22, 26, 30, 30, 34, 54]
-  expect stops.map(stop => stop.field.rope) == [6, 10, 22, 30, 24, 28, 34, 40, 46, 46, 52, 82]
+  expect stops.map(stop => stop.field.usual_rope) == [6, 10, 22, 30, 24, 28, 34, 40, 46, 46, 52, 82]
 }
 
 test "each known answer is the shortest loop with its windings" {

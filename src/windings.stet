@@ -46,7 +46,7 @@ pub fn without(windings: [Winding], pulled: [Post]) -> List<Winding> {
   windings.filter(winding => not pulled.has(winding.post))
 }
 
-pub fn includes(more: [Post], few: [Post]) -> Bool {
+pub fn is_subset(few: [Post], more: [Post]) -> Bool {
   claim result == is_within(few, more)
 
   few.all(post => more.has(post))
