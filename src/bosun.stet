@@ -6,7 +6,7 @@
 part bosun_proofs
 
 import ./commands { read_moves }
-import ./field { Term, meets }
+import ./field { Term, meets, meets_every_term }
 import ./route { PostCount, Route }
 import ./windings { Post, comes_free, frees, is_subset, is_within, pulling_more_never_catches }
 
@@ -59,5 +59,5 @@ pub fn shortest_route(post_count: PostCount, terms: [Term]) -> Route? {
 
   claim if result is some(route) { is_unbeaten(route, terms) }
 
-  books[post_count - 1].routes.first_where(route => terms.all(term => term.is_met_by(route)))
+  books[post_count - 1].routes.first_where(route => meets_every_term(route, terms))
 }

@@ -12,6 +12,16 @@ pub fn Term.is_met_by(self, route: Route) -> Bool {
   comes_free(route.windings, @pulled) == @must_come_free
 }
 
+pub spec fn meets(route: Route, terms: [Term]) -> Bool {
+  every term in terms { frees(route.windings, term.pulled) == term.must_come_free }
+}
+
+pub fn meets_every_term(route: Route, terms: [Term]) -> Bool {
+  claim result == meets(route, terms)
+
+  terms.all(term => term.is_met_by(route))
+}
+
 // The first term in every field is that the rope holds while all of the posts stand.
 pub spec fn lists(terms: [Term], free_groups: [List<Post>], stay_groups: [List<Post>]) -> Bool {
   terms.size == 1 + free_groups.size + stay_groups.size and every at, term in terms {
@@ -49,14 +59,7 @@ pub type Field {
   claim is_unbeaten(@answer, @terms)
 
 pub spec fn wins(route: Route, terms: [Term], rope: Int) -> Bool {
-  route.gap == 0
-    and not route.is_north
-    and route.steps.size <= rope
-    and every term in terms { frees(route.windings, term.pulled) == term.must_come_free }
-}
-
-pub spec fn meets(route: Route, terms: [Term]) -> Bool {
-  every term in terms { frees(route.windings, term.pulled) == term.must_come_free }
+  route.gap == 0 and not route.is_north and route.steps.size <= rope and meets(route, terms)
 }
 
 // Returns none unless the moves are a shortest answer. They don't have to end at the ship.
@@ -88,7 +91,7 @@ pub fn Field.answered_by(terms: [Term], answer: Route) -> Field? {
   claim (result is not none) == (answer.is_home() and meets(answer, terms))
   claim if result is some(field) { field.terms == terms and field.answer == answer }
 
-  if not (answer.is_home() and terms.all(term => term.is_met_by(answer))) { return none }
+  if not (answer.is_home() and meets_every_term(answer, terms)) { return none }
 
   // Half as much again leaves room for other answers. A loop's length is always even.
   usual_rope = answer.length() + (answer.length() / 2).round_up(2)
@@ -115,5 +118,5 @@ pub fn Field.is_like(self, other: Field) -> Bool {
 pub fn Field.is_won_by(self, route: Route, rope: Int) -> Bool {
   claim result == wins(route, @terms, rope)
 
-  route.is_home() and route.length() <= rope and @terms.all(term => term.is_met_by(route))
+  route.is_home() and route.length() <= rope and meets_every_term(route, @terms)
 }
