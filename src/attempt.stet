@@ -3,7 +3,7 @@ import ./field { Field, wins }
 import ./refusal { Refusal }
 import ./route { Move, Route, after_moves, later_moves_mend_nothing, stays_in_field, walked_to }
 
-pub const max_rope = 200
+pub const max_rope = 200  // all that the ship carries
 
 pub type RopeLength = Int where 0 <= it <= max_rope
 
@@ -17,17 +17,15 @@ pub type Attempt {
   pub readonly earlier: List<Route> = [],
 }
   claim fits(@route, @field, @rope)
-  claim every route in @earlier { fits(route, @field, longest_rope(@field)) }
+  claim every route in @earlier { fits(route, @field, max_rope) }
   claim every method { @field == old @field }
 
   // Whatever length is chosen, it's long enough for the known answer.
-  claim wins(@field.answer, @field.terms, @rope) and @rope <= longest_rope(@field)
+  claim wins(@field.answer, @field.terms, @rope) and @rope <= max_rope
 
 spec fn fits(route: Route, field: Field, rope: Int) -> Bool {
   route.post_count == field.answer.post_count and route.steps.size <= rope
 }
-
-pub spec fn longest_rope(field: Field) -> Int { max(field.usual_rope, max_rope) }
 
 pub fn Attempt.new(field: Field) -> Attempt {
   claim result.field == field and result.route.steps.is_empty() and result.earlier.is_empty()

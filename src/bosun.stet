@@ -12,6 +12,9 @@ import ./windings { Post, comes_free, frees, is_subset, is_within, pulling_more_
 
 const hitches: Str = embed "hitches.txt"
 
+// The last hitch takes this many fathoms, so no field's answer takes more.
+pub const longest_hitch = 58
+
 // Returns none if the hitch winds a post that the field doesn't have.
 fn tie(hitch: Str, post_count: PostCount) -> Route? {
   claim if result is some(route) { route.post_count == post_count and route.is_home() }
@@ -28,6 +31,7 @@ fn tie(hitch: Str, post_count: PostCount) -> Route? {
 // The hitches that can be tied in a field of some size.
 type Book { post_count: PostCount, routes: List<Route>, behaviors: List<Behavior> }
   claim every route in @routes { route.post_count == @post_count and route.is_home() }
+  claim every route in @routes { route.steps.size <= longest_hitch }
   claim @routes.map(route => route.steps.size).is_sorted()
   claim @behaviors.size == @routes.size
   claim every at, route in @routes { behaves(route, @behaviors[at]) }
@@ -37,6 +41,7 @@ type Book { post_count: PostCount, routes: List<Route>, behaviors: List<Behavior
 fn Book.new(post_count: PostCount) -> Book {
   routes = hitches.lines().filter_map(hitch => tie(hitch, post_count))
   if not routes.map(route => route.length()).is_sorted() { panic("the shortest come first") }
+  if routes.any(route => route.length() > longest_hitch) { panic("none is past longest_hitch") }
   behaviors = routes.map(route => behavior_of(route))
   if not check_complete(behaviors, post_count) { panic("there's a hitch for every behavior") }
   Book { post_count, routes, behaviors }
@@ -57,7 +62,9 @@ pub fn shortest_route(post_count: PostCount, terms: [Term]) -> Route? {
     route.post_count == post_count and route.is_home() and meets(route, terms)
   }
 
-  claim if result is some(route) { is_unbeaten(route, terms) }
+  claim if result is some(route) {
+    is_unbeaten(route, terms) and route.steps.size <= longest_hitch
+  }
 
   books[post_count - 1].routes.first_where(route => meets_every_term(route, terms))
 }

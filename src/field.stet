@@ -1,5 +1,5 @@
 // A field is one puzzle: some posts, the farmer's terms and its usual length of rope.
-import ./bosun { is_unbeaten, shortest_route }
+import ./bosun { is_unbeaten, longest_hitch, shortest_route }
 import ./route { Move, PostCount, Route, after_moves, walked_to }
 import ./windings { Post, comes_free, frees }
 
@@ -58,6 +58,9 @@ pub type Field {
   // The bosun can do no better than that answer.
   claim is_unbeaten(@answer, @terms)
 
+  // This keeps the usual rope within what the ship carries.
+  claim @answer.steps.size <= longest_hitch
+
 pub spec fn wins(route: Route, terms: [Term], rope: Int) -> Bool {
   route.gap == 0 and not route.is_north and route.steps.size <= rope and meets(route, terms)
 }
@@ -78,16 +81,14 @@ pub fn Field.new(post_count: PostCount, terms: [Term], moves: [Move]) -> Field? 
   }
 
   answer.go_home()
-  if shortest_route(post_count, terms) is some(best) and best.length() < answer.length() {
-    return none
-  }
-
+  best = try shortest_route(post_count, terms)
+  if best.length() < answer.length() { return none }
   Field.answered_by(terms, answer)
 }
 
 // Returns none unless the route is an answer.
 pub fn Field.answered_by(terms: [Term], answer: Route) -> Field? {
-  proved require is_unbeaten(answer, terms)
+  proved require is_unbeaten(answer, terms) and answer.steps.size <= longest_hitch
   claim (result is not none) == (answer.is_home() and meets(answer, terms))
   claim if result is some(field) { field.terms == terms and field.answer == answer }
 

@@ -1,7 +1,7 @@
 // The state of a game, and its answer to each command.
 part game_rules
 
-import ./attempt { Attempt, longest_rope }
+import ./attempt { Attempt, max_rope }
 import ./commands { Command, read_command }
 import ./field { are_alike, wins }
 import ./proposal { Proposal }
@@ -22,9 +22,7 @@ pub type Game {
   claim 0 <= @here < @chart.size and @attempt.field == @chart[@here].field
   claim @moorings.size == @chart.size
   claim every at, mooring in @moorings {
-    if mooring is some(route) {
-      wins(route, @chart[at].field.terms, longest_rope(@chart[at].field))
-    }
+    if mooring is some(route) { wins(route, @chart[at].field.terms, max_rope) }
   }
 
   // The same terms make no second field.
