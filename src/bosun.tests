@@ -1,4 +1,5 @@
 import ./game { Game }
+import ./helpers { moored_length }
 import ./route { Step }
 import ./windings { Post, comes_free, labels }
 
@@ -65,14 +66,14 @@ test "in each field, only the shortest win can't be bettered, and its length can
   _ = game.respond("rope 200")
   for hitch in hitches.lines() {
     for line in ["reset", hitch] { _ = game.respond(line) }
-    (_, some(praise)) = game.respond("moor").cut_text("\nMOORED, with ") else continue
-    wins.push((praise.cut(' ').0.to_int() else panic("a win gives its length"), praise))
+    verdict = game.respond("moor")
+    if moored_length(verdict) is some(length) { wins.push((length, verdict)) }
   }
 
   shortest = wins.map(win => win.0).min() else panic("some hitch wins")
   _ = game.respond("reset")
-  for (length, praise) in wins {
-    expect praise.contains("The bosun can do no better.") == (length == shortest)
+  for (length, verdict) in wins {
+    expect verdict.contains("The bosun can do no better.") == (length == shortest)
     expect game.respond("rope {length}").contains("\nRope used:    0 of {length} fathoms\n")
   }
 }

@@ -1,3 +1,5 @@
+import ./paper { written_move }
+
 const clockwise_a = Move.wind(Winding { post: :a, is_clockwise: true })
 const counterclockwise_b = Move.wind(Winding { post: :b, is_clockwise: false })
 
@@ -9,15 +11,8 @@ test "a line with anything else in it isn't a route" {
   expect read_moves(each("A x", "A''", "'", "A '", "n'", "é", "Aé", "norther")) is none
 }
 
-fn spelled(move: Move) -> Text {
-  match move {
-    :step(step) => "{step.name.first_bytes(1)}"
-    :wind(winding) => winding.label()
-  }
-}
-
 test "moves read back as they're written" (moves: List<Move>, has_spaces: Bool) {
-  words = moves.map(move => spelled(move))
+  words = moves.map(move => written_move(move))
   text = words.join(if has_spaces { " " } else { "" })
   expect read_moves(text) == if text == "AnD" { [] } else { moves }
 }
@@ -68,7 +63,7 @@ test "every line of up to three letters that spells moves is read as those moves
 
 test "a line of moves is read whole and in order" (first: Move, others: List<Move>) {
   moves = [first] + others
-  line = moves.map(move => spelled(move)).join(each(" ", "", ", "))
+  line = moves.map(move => written_move(move)).join(each(" ", "", ", "))
   read: Command? = read_command(
     each(line, line.upper_ascii(), line.lower_ascii())
   ) catch :not_understood {
@@ -86,7 +81,7 @@ test "and is moves when it's part of a longer word" {
 // What may stand before, between or after moves.
 const ands: List<Text> = [" ", " and ", " AND ", ", And ", ",and,", "\taNd and\t"]
 
-type And = Int where 0 <= it < 6
+type And = Int where 0 <= it < ands.size
 
 test "and makes no difference to a line of moves, wherever it stands" (
   start: And,
@@ -95,7 +90,7 @@ test "and makes no difference to a line of moves, wherever it stands" (
   is_in_full = each(false, true)
   var line = ands[start]
   for (move, after) in moves {
-    line.add(if is_in_full and move is :step(step) { "{step.name}" } else { spelled(move) })
+    line.add(written_move(move, is_in_full))
     line.add(ands[after])
   }
 

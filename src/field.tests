@@ -1,4 +1,4 @@
-import ./commands { read_moves }
+import ./helpers { moves_of, traced }
 
 const either_but_not_the_third: List<Term> = [
   Term { pulled: [], must_come_free: false },
@@ -7,15 +7,11 @@ const either_but_not_the_third: List<Term> = [
   Term { pulled: [:c], must_come_free: false },
 ]
 
-fn field_answered_by(text: Str) -> Field? {
-  Field.new(3, either_but_not_the_third, read_moves(text) else panic("these are moves"))
-}
+fn field_answered_by(text: Str) -> Field? { Field.new(3, either_but_not_the_third, moves_of(text)) }
 
 fn is_win(text: Str) -> Bool {
   field = field_answered_by("A B A' B'") else panic("this is an answer")
-  var route = Route.new(3)
-  for move in read_moves(text) else panic("these are moves") { route.make(move) }
-  field.is_won_by(route, field.usual_rope)
+  field.is_won_by(traced(text), field.usual_rope)
 }
 
 expect field_answered_by("A B A' B'")?.usual_rope == 22

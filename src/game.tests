@@ -1,11 +1,5 @@
+import ./helpers { game_after, play, type_answer_in_steps, type_shown_answer }
 import ./picture
-
-// Returns the answer to the last of the lines.
-fn play(lines: [Str]) -> Text {
-  var game = Game.new(), reply = ""
-  for line in lines { reply = game.respond(line) }
-  reply
-}
 
 test "each winding is recorded, and those that undo each other cancel" {
   expect play(["n e", "w e"]).lines().last_items(3) == [
@@ -95,7 +89,7 @@ test "the answers that the game shows win the whole voyage" {
   var game = Game.new()
   for at in 0..stops.size {
     shown = game.respond("answer")
-    _ = game.respond(shown.lines().last() else panic("the answer is on the last line"))
+    _ = type_shown_answer(edit game)
     reply = game.respond("moor")
     length = stops[at].field.answer.length()
     expect shown.contains("The bosun's route takes {length} fathoms.")
@@ -113,12 +107,12 @@ test "the voyage ends with the last field to be won, whichever that is" {
   for won in 1..=stops.size {
     at = (first + won - 1) % stops.size
     _ = game.sail_to(at)
-    _ = game.respond(stops[at].field.answer.steps.map(step => step.name).join(" "))
+    type_answer_in_steps(edit game, stops[at])
     expect game.respond("moor").ends_with("Well sailed!") == (won == stops.size)
   }
 }
 
-type FieldIndex = Int where 0 <= it < 12
+type FieldIndex = Int where 0 <= it < stops.size
 
 test "no commands make the game panic" (at: FieldIndex, commands: List<Command>) {
   var game = Game.new()
@@ -176,8 +170,7 @@ test "refused terms say why, and change nothing" {
     ),
   )
 
-  var game = Game.new()
-  for earlier in ["terms 2 free A", "A", "moor"] { _ = game.respond(earlier) }
+  var game = game_after(["terms 2 free A", "A", "moor"])
   before = game
   expect game.respond(line) == reply and game == before
 }
@@ -229,11 +222,10 @@ test "next never goes to a player's field, and goes from one to the lowest that'
 }
 
 test "the twelve alone complete the voyage" {
-  var game = Game.new()
-  for line in ["terms 2 free A", "terms 1 free A", "A", "moor"] { _ = game.respond(line) }
+  var game = game_after(["terms 2 free A", "terms 1 free A", "A", "moor"])
   for at, stop in stops {
     _ = game.respond("next")
-    _ = game.respond(stop.field.answer.steps.map(step => step.name).join(" "))
+    type_answer_in_steps(edit game, stop)
     expect game.respond("moor").ends_with(view.voyage_complete) == (at == stops.size - 1)
   }
 
@@ -260,8 +252,7 @@ test "a rope that's refused, or is too short for an undo, says why and changes n
     ("rope 5", "You've already laid 6 fathoms. Try undo or reset first."),
   )
 
-  var game = Game.new()
-  for earlier in ["rope 9", "A", "moor", "A"] { _ = game.respond(earlier) }
+  var game = game_after(["rope 9", "A", "moor", "A"])
   before = game
   expect game.respond(line) == reply and game == before
 
@@ -274,25 +265,23 @@ test "a rope that's refused, or is too short for an undo, says why and changes n
 
 test "the shortest rope that each field allows is just enough for the answer that's shown" {
   sail = if each(true, false) { "field {each(1..=12)}" } else { "terms 3 free A or B C stay B" }
-  var game = Game.new()
-  _ = game.respond(sail)
+  var game = game_after([sail])
   (answer, hint) = (game.respond("answer"), game.respond("hint"))
   least = game.attempt.field.answer.length()
   expect game.respond("rope {least - 1}").starts_with("The bosun's route takes {least} fathoms, so")
   expect game.respond("rope {least}").contains("\nRope used:    0 of {least} fathoms\n")
   expect game.respond("answer") == answer and game.respond("hint") == hint
 
-  _ = game.respond(answer.lines().last() else panic("the answer is on the last line"))
+  _ = type_shown_answer(edit game)
   expect game.respond("moor").contains("MOORED, with {least} fathoms.")
 }
 
 test "wins with more than the usual rope complete the voyage" {
   var game = Game.new()
   for at, stop in stops {
-    answer = stop.field.answer
     _ = game.respond("rope 200")
-    _ = game.respond("ew".repeat((200 - answer.length()) / 2))
-    _ = game.respond(answer.steps.map(step => step.name).join(" "))
+    _ = game.respond("ew".repeat((200 - stop.field.answer.length()) / 2))
+    type_answer_in_steps(edit game, stop)
     expect game.respond("moor").ends_with(view.voyage_complete) == (at == stops.size - 1)
     _ = game.respond("next")
   }

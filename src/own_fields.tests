@@ -1,41 +1,36 @@
 // These tests type generated terms into the game, and check the replies against a plain model that
 // was written from the rules in NOTES.md. Here a group has a bit for each post.
 import ./game { Game }
+import ./helpers { moored_length, type_shown_answer }
+import ./paper { demand, names }
+import ./windings { Post }
 
 type Group = Int where 1 <= it <= 15
 type Number = Int where 0 <= it <= 5
-data Typed { number: Number, first: Group, free_groups: List<Group>, stay_groups: List<Group> }
+data Draft { number: Number, first: Group, free_groups: List<Group>, stay_groups: List<Group> }
 
-fn letters(group: Int) -> List<Text> {
-  ["A", "B", "C", "D"].filter(letter => (group & (1 << (letter[0] - 'A'))) != 0).map(it => "{it}")
+fn posts_in(group: Int) -> List<Post> { Post.all.filter(post => (group & (1 << Int(post))) != 0) }
+
+fn written_groups(groups: [Int]) -> Text {
+  groups.map(group => posts_in(group).map(post => post.name.upper_ascii()).join("")).join(" or ")
 }
 
-fn spelled(groups: [Int]) -> Text { groups.map(group => letters(group).join("")).join(" or ") }
-
-fn demand(group: Int, outcome: Str) -> Text {
-  names = match letters(group) {
-    [] => "nothing"
-    [a] => a
-    [a, b] => "{a} and {b}"
-    [a, b, c] => "{a}, {b} and {c}"
-    else => "A, B, C and D"
-  }
-
-  "  Pull {names}: the ship must {outcome}."
+fn term_line(group: Int, must_come_free: Bool) -> Text {
+  "  {demand(posts_in(group), must_come_free)}"
 }
 
 data Own { number: Int, free_groups: List<Int>, stay_groups: List<Int> }
 
 fn Own.name(self) -> Text {
-  stay_part = if @stay_groups.is_empty() { "" } else { " stay {spelled(@stay_groups)}" }
-  "{@number} free {spelled(@free_groups)}{stay_part}"
+  stay_part = if @stay_groups.is_empty() { "" } else { " stay {written_groups(@stay_groups)}" }
+  "{@number} free {written_groups(@free_groups)}{stay_part}"
 }
 
 fn Own.refusal(self) -> Text? {
   if not (1 <= @number <= 4) { return "A field has from 1 to 4 posts." }
   for post in @number..4 {
     if (@free_groups + @stay_groups).any(group => (group & (1 << post)) != 0) {
-      return "That field would have no post {letters(1 << post)[0]}."
+      return "That field would have no post {names(posts_in(1 << post))}."
     }
   }
 
@@ -44,7 +39,8 @@ fn Own.refusal(self) -> Text? {
     for stay_group in @stay_groups {
       if (stay_group & free_group) == free_group {
         return "No rope can meet both of these terms:\n"
-          + "{demand(free_group, "come free")}\n{demand(stay_group, "stay")}"
+          + "{term_line(free_group, must_come_free: true)}\n"
+          + term_line(stay_group, must_come_free: false)
       }
     }
   }
@@ -59,9 +55,9 @@ fn Own.key(self) -> (Int, Set<Int>, Set<Int>) {
 fn each_once(groups: [Int]) -> List<Int> { Set.of(groups).keys() }
 
 fn Own.heading(self, number: Int) -> Text {
-  terms = [demand(0, "stay")]
-    + each_once(@free_groups).map(group => demand(group, "come free"))
-    + each_once(@stay_groups).map(group => demand(group, "stay"))
+  terms = [term_line(0, must_come_free: false)]
+    + each_once(@free_groups).map(group => term_line(group, must_come_free: true))
+    + each_once(@stay_groups).map(group => term_line(group, must_come_free: false))
 
   "Field {number}: Your Own Terms\n\"Your field, your terms. Now meet them.\"\n"
     + "{terms.join("\n")}\n\n"
@@ -69,35 +65,33 @@ fn Own.heading(self, number: Int) -> Text {
 
 // Types the answer that the game shows, and returns its length once it has won.
 fn win_by_answer(edit game: Game) -> Int {
-  shown = game.respond("answer")
-  route = shown.lines().last() else panic("the answer is on the last line")
+  _ = game.respond("reset")
+  route = type_shown_answer(edit game)
   windings = route.words().list()
   count = if windings.size == 1 { "1 winding" } else { "{windings.size} windings" }
   expect game.respond("hint") == "The bosun's route has {count}, and starts with {windings[0]}."
 
-  _ = game.respond("reset")
-  _ = game.respond(route)
   verdict = game.respond("moor")
-  (_, some(ending)) = verdict.cut_text("\nMOORED, with ") else panic("the answer wins")
-  length = ending.cut(' ').0.to_int() else panic("a win gives its length")
-  expect ending == "{length} fathoms. The bosun can do no better." and length <= 58
+  length = moored_length(verdict) else panic("the answer wins")
+  expect verdict.ends_with("\nMOORED, with {length} fathoms. The bosun can do no better.")
+  expect length <= 58
   length
 }
 
 test "terms are refused, numbered and listed as the model says, and answers win" (
-  lines: List<Typed>,
+  drafts: List<Draft>,
 ) {
   var game = Game.new(), fields = List<Own>(), book = game.respond("fields")
-  for typed in lines {
-    free_groups = ([typed.first] + typed.free_groups).map(group => Int(group))
-    stay_groups = typed.stay_groups.map(group => Int(group))
+  for draft in drafts {
+    free_groups = ([draft.first] + draft.free_groups).map(group => Int(group))
+    stay_groups = draft.stay_groups.map(group => Int(group))
 
     // Stay groups often clash, so each line is tried without them too, and then backward.
     for own in [
-      Own { number: typed.number, free_groups, stay_groups },
-      Own { number: typed.number, free_groups, stay_groups: [] },
+      Own { number: draft.number, free_groups, stay_groups },
+      Own { number: draft.number, free_groups, stay_groups: [] },
       Own {
-        number: typed.number,
+        number: draft.number,
         free_groups: free_groups.reversed(),
         stay_groups: stay_groups.reversed(),
       },

@@ -1,7 +1,7 @@
 // These tests type generated routes into every field, and check the replies against a player's own
 // working on paper.
 import ./game { Game }
-import ./paper { cancel_on_paper, written }
+import ./paper { cancel_on_paper, demand, names, written, written_move }
 import ./picture
 import ./route { Move, Route, loop_through }
 import ./voyage { stops }
@@ -9,13 +9,6 @@ import ./windings { Post, Winding, cancel, without }
 
 // Random moves seldom win, so a trial may begin with the known answer, started from any winding.
 data Trial { answer_from: u8?, moves: List<Move> }
-
-fn typed(move: Move) -> Text {
-  match move {
-    :step(step) => "{step.name}"
-    :wind(winding) => written([winding])
-  }
-}
 
 // Returns the game after the trial's moves, and the route made of those that it should accept.
 fn try_in_field(at: Int, trial: Trial) -> (Game, Route) {
@@ -28,7 +21,7 @@ fn try_in_field(at: Int, trial: Trial) -> (Game, Route) {
 
   _ = game.respond("field {at + 1}")
   for move in opening.map(winding => Move.wind(winding)) + trial.moves {
-    _ = game.respond(typed(move))
+    _ = game.respond(written_move(move, is_in_full: true))
     var longer = route
     longer.make(move) catch _ { continue }
     if longer.length() <= field.usual_rope { route = longer }
@@ -41,20 +34,6 @@ fn brought_home(take route: Route) -> Route {
   var whole = route
   whole.go_home()
   whole
-}
-
-fn names(posts: [Post]) -> Text {
-  match posts.map(post => post.name.upper_ascii()) {
-    [] => "nothing"
-    [a] => a
-    [a, b] => "{a} and {b}"
-    [a, b, c] => "{a}, {b} and {c}"
-    else => "A, B, C and D"
-  }
-}
-
-fn demand(pulled: [Post], must_come_free: Bool) -> Text {
-  "Pull {names(pulled)}: the ship must {if must_come_free { "come free" } else { "stay" }}."
 }
 
 test "look shows the terms, the rope, its windings and what's left when it's tight" (trial: Trial) {

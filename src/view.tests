@@ -1,10 +1,4 @@
-import ./commands { read_moves }
-
-fn traced(text: Str) -> Route {
-  var route = Route.new(3)
-  for move in read_moves(text) else panic("these are moves") { route.make(move) }
-  route
-}
+import ./helpers { traced }
 
 test "a pull shows each pair as it cancels" {
   lines = pull(traced("A C B C' A'"), [:b]).lines().map(line => "{line}")
