@@ -3,19 +3,7 @@ import ./paper { written_move }
 const clockwise_a = Move.wind(Winding { post: :a, is_clockwise: true })
 const counterclockwise_b = Move.wind(Winding { post: :b, is_clockwise: false })
 
-expect read_moves("North e  sw") == [:step(:north), :step(:east), :step(:south), :step(:west)]
-expect read_moves("A B'") == [clockwise_a, counterclockwise_b]
-expect read_moves("b’a, s") == [counterclockwise_b, clockwise_a, :step(:south)]
-
-test "a line with anything else in it isn't a route" {
-  expect read_moves(each("A x", "A''", "'", "A '", "n'", "é", "Aé", "norther")) is none
-}
-
-test "moves read back as they're written" (moves: List<Move>, has_spaces: Bool) {
-  words = moves.map(move => written_move(move))
-  text = words.join(if has_spaces { " " } else { "" })
-  expect read_moves(text) == if text == "AnD" { [] } else { moves }
-}
+// Commands
 
 expect read_command("  UNDO ") == :undo
 expect read_command("") == :look
@@ -42,6 +30,26 @@ test read_command {
   "quit"   => :quit
   "q"      => :quit
   "exit"   => :quit
+}
+
+test "no text makes the reader panic" (text: Text) {
+  _ = read_command(text) catch _ { return }
+}
+
+// Moves
+
+expect read_moves("North e  sw") == [:step(:north), :step(:east), :step(:south), :step(:west)]
+expect read_moves("A B'") == [clockwise_a, counterclockwise_b]
+expect read_moves("b’a, s") == [counterclockwise_b, clockwise_a, :step(:south)]
+
+test "a line with anything else in it isn't a route" {
+  expect read_moves(each("A x", "A''", "'", "A '", "n'", "é", "Aé", "norther")) is none
+}
+
+test "moves read back as they're written" (moves: List<Move>, has_spaces: Bool) {
+  words = moves.map(move => written_move(move))
+  text = words.join(if has_spaces { " " } else { "" })
+  expect read_moves(text) == if text == "AnD" { [] } else { moves }
 }
 
 // This would fail if a short word such as "a", "n" or "new" were taken for a command.
@@ -101,9 +109,7 @@ test "and makes no difference to a line of moves, wherever it stands" (
   }
 }
 
-test "no text makes the reader panic" (text: Text) {
-  _ = read_command(text) catch _ { return }
-}
+// Terms
 
 expect read_command("Terms 3, free C and B or a or BC stay b or b")
   == :terms(Proposal { post_count: 3, free_groups: [[:b, :c], [:a]], stay_groups: [[:b]] })
@@ -176,6 +182,8 @@ test "no order of the words of terms makes the reader panic" (words: List<TermsW
 
   expect command is :terms(_)
 }
+
+// Lengths of rope
 
 expect read_command(" Rope, 21 ") == :rope(21)
 expect read_command("rope 200") == :rope(200)

@@ -1,10 +1,105 @@
-// These tests type generated terms into the game, and check the replies against a plain model that
-// was written from the rules in NOTES.md. Here a group has a bit for each post.
+// A player's own fields: first examples, and then generated terms against a model.
 import ./game { Game }
-import ./helpers { moored_length, type_shown_answer }
+import ./helpers { game_after, moored_length, play, type_answer_in_steps, type_shown_answer }
 import ./paper { demand, names }
+import ./view
+import ./voyage { stops }
 import ./windings { Post }
 
+test "terms make field 13, and sail there" {
+  expect play(["terms 3 free C B or A or BC stay B"]).lines()[..6] == [
+    "Field 13: Your Own Terms",
+    `"Your field, your terms. Now meet them."`,
+    "  Pull nothing: the ship must stay.",
+    "  Pull B and C: the ship must come free.",
+    "  Pull A: the ship must come free.",
+    "  Pull B: the ship must stay.",
+  ]
+}
+
+test "refused terms say why, and change nothing" {
+  (line, reply) = each(
+    ("terms", "Set terms like this: terms 3 free A or B C stay B"),
+    ("terms 5 free A", "A field has from 1 to 4 posts."),
+    ("terms 0 free D", "A field has from 1 to 4 posts."),
+    ("terms 2 free D or C", "That field would have no post C."),
+    ("terms 2 free A stay A or B A", "No rope holds once every post is pulled."),
+    (
+      "terms 4 free C D or B or A stay A C or B D or B",
+      "No rope can meet both of these terms:\n"
+        + "  Pull B: the ship must come free.\n"
+        + "  Pull B and D: the ship must stay.",
+    ),
+  )
+
+  var game = game_after(["terms 2 free A", "A", "moor"])
+  before = game
+  expect game.respond(line) == reply and game == before
+}
+
+test "the same terms in any order are the same field, and any others are a new one" {
+  first = ["terms 4 free A or BC stay B or D", "A B"]
+  same = "terms 4 free c and b or a or a stay d or b"
+  expect play(first[..] + [same]) == play(first[..] + ["look"])
+  expect play(first[..] + ["terms 1 free A", same]) == play(first[..1])
+
+  other = each(
+    "terms 4 free A or BC stay B",
+    "terms 4 free A or BC stay B or C or D",
+    "terms 4 free A or BC or D stay B",
+    "terms 4 free A or BC or AB stay B or D",
+  )
+
+  expect play(first[..] + [other]).starts_with("Field 14: ")
+  expect play(["terms 2 free A", "terms 3 free A"]).starts_with("Field 14: ")
+  expect play(["terms 1 free A"]).starts_with("Field 13: ")
+}
+
+expect play(["terms 3 free A or B C stay B", "hint"])
+  == "The bosun's route has 6 windings, and starts with A."
+
+expect play(["terms 3 free C", "hint"]) == "The bosun's route has 1 winding, and starts with C."
+expect play(["terms 1 free A", "field 14"]) == "The fields are numbered from 1 to 13."
+expect play(["terms 1 free A", "field 2", "field 13"]) == play(["terms 1 free A"])
+expect play(["terms 1 free A", "A", "moor"]).ends_with("fathoms. The bosun can do no better.")
+
+test "the logbook names a player's fields by their terms, and keeps every win" {
+  lines = ["A", "moor", "terms 1 free A", "ew A", "moor", "terms 3 free C or BA stay B or A"]
+  book = play(
+    lines[..] + ["A B C A' B' C'", "undo", "A B C B' A' C'", "moor", "terms 2 free B", "fields"]
+  )
+  expect book.lines()[0] == "  1  The Lone Post           moored with 4 fathoms (the bosun: 4)"
+  expect book.lines()[12..] == [
+    " 13  1 free A                moored with 6 fathoms (the bosun: 4)",
+    " 14  3 free C or AB stay B or A  moored with 18 fathoms (the bosun: 18)",
+    " 15  2 free B",
+  ]
+}
+
+test "next never goes to a player's field, and goes from one to the lowest that's unwon" {
+  own = ["terms 1 free A", "terms 2 free A", "terms 3 free A"]
+  from = "field {each(12, 13, 14, 15)}"
+  expect play(own[..] + [from, "next"]).starts_with("Field 1 of 12: ")
+  expect play(["A", "moor"] + own[..] + [from, "next"]).starts_with("Field 2 of 12: ")
+}
+
+test "the twelve alone complete the voyage" {
+  var game = game_after(["terms 2 free A", "terms 1 free A", "A", "moor"])
+  for at, stop in stops {
+    _ = game.respond("next")
+    type_answer_in_steps(edit game, stop)
+    expect game.respond("moor").ends_with(view.voyage_complete) == (at == stops.size - 1)
+  }
+
+  _ = game.respond("field 13")
+  expect game.respond("next") == "{game.respond("fields")}\n{view.voyage_complete}"
+  expect game.respond("look").starts_with("Field 13: ")
+  _ = game.respond("A")
+  expect game.respond("moor").ends_with("The bosun can do no better.")
+}
+
+// The rest of this file types generated terms into the game, and checks the replies against a plain
+// model that was written from the rules in README.md and NOTES.md. A group has a bit for each post.
 type Group = Int where 1 <= it <= 15
 type Number = Int where 0 <= it <= 5
 data Draft { number: Number, first: Group, free_groups: List<Group>, stay_groups: List<Group> }

@@ -1,7 +1,64 @@
-// These tests type generated play into the game, and check each reply against a plain model of the
-// rope's length that was written from the rules in NOTES.md. The model only counts fathoms.
+// Choosing a rope: first examples, and then generated play against a model.
 import ./game { Game }
+import ./helpers { game_after, play, type_answer_in_steps, type_shown_answer }
+import ./view
+import ./voyage { stops }
 
+expect play(["field 2", "A B", "rope 21"]) == play(["field 2", "A B"]).replace("of 10 ", "of 21 ")
+expect play(["rope 9", "A A", "moor"]).contains("MOORED, with 8 fathoms.")
+expect play(["rope 5", "ew A", "moor"]).starts_with("The rope is 1 fathom too short")
+expect play(["rope 9", "undo"]) == "There's nothing to undo."
+expect play(["A", "reset", "rope 9", "undo"]) == play(["rope 9", "A"])
+expect play(["rope 9", "next", "field 1"]) == play(["look"])
+
+test "a rope that's refused, or is too short for an undo, says why and changes nothing" {
+  (line, reply) = each(
+    ("rope", "Choose a rope like this: rope 20"),
+    ("rope 201", "The ship carries only 200 fathoms of rope."),
+    ("rope 0", "The bosun's route takes 4 fathoms, so the rope can't be shorter than that."),
+    ("rope 3", "The bosun's route takes 4 fathoms, so the rope can't be shorter than that."),
+    ("rope 5", "You've already laid 6 fathoms. Try undo or reset first."),
+  )
+
+  var game = game_after(["rope 9", "A", "moor", "A"])
+  before = game
+  expect game.respond(line) == reply and game == before
+
+  for later in ["reset", "rope 5"] { _ = game.respond(later) }
+  shortened = game
+  expect game.respond("undo")
+    == "The rope is too short to bring back those 6 fathoms. Try rope 6 first."
+  expect game == shortened
+}
+
+test "the shortest rope that each field allows is just enough for the answer that's shown" {
+  voyage = List.filled_by(12, at => ("field {at + 1}", stops[at].field.answer.length()))
+  (sail, least) = each(voyage + [("terms 3 free A or B C stay B", 18)])
+  var game = game_after([sail])
+  (answer, hint) = (game.respond("answer"), game.respond("hint"))
+  expect game.respond("rope {least - 1}").starts_with("The bosun's route takes {least} fathoms, so")
+  expect game.respond("rope {least}").contains("\nRope used:    0 of {least} fathoms\n")
+  expect game.respond("answer") == answer and game.respond("hint") == hint
+
+  _ = type_shown_answer(edit game)
+  expect game.respond("moor").contains("MOORED, with {least} fathoms.")
+}
+
+test "wins with more than the usual rope complete the voyage" {
+  var game = Game.new()
+  for at, stop in stops {
+    _ = game.respond("rope 200")
+    _ = game.respond("ew".repeat((200 - stop.field.answer.length()) / 2))
+    type_answer_in_steps(edit game, stop)
+    expect game.respond("moor").ends_with(view.voyage_complete) == (at == stops.size - 1)
+    _ = game.respond("next")
+  }
+
+  expect game.respond("fields").count("moored with 200 fathoms") == 12
+}
+
+// The rest of this file types generated play into the game, and checks each reply against a plain
+// model that was written from the rules in README.md and NOTES.md. The model only counts fathoms.
 type Fathoms = Int where 0 <= it <= 15
 type Place = Int where 0 <= it <= 2
 type Action = rope(Fathoms) | far_rope(u8) | lay(Fathoms) | undo | reset | moor | sail(Place)

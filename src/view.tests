@@ -1,3 +1,4 @@
+import ./commands { read_command }
 import ./helpers { traced }
 
 test "a pull shows each pair as it cancels" {
@@ -24,14 +25,13 @@ test "the pairs that are shown end in what the judge finds" (windings: List<Wind
   expect 2 * (lines.size - 1) == windings.size - cancel(windings).size
 }
 
-test "the help lists terms after fields" {
-  at = help.lines().find_where(line => line.starts_with("fields ")) else panic("fields is listed")
-  expect help.lines()[at + 1]
-    == "terms      set a field of your own, as in terms 3 free A or B C stay B"
-}
+// sessions/short_commands.txt has the whole help, word for word.
+test "the help lists the commands in order, and each of its examples can be read" {
+  rows = help.split_text("\n\n")[0].lines()
+  expect rows.map(row => row.first_bytes(11).trim()).join(", ")
+    == "n s e w, A  A', pull A C, moor, undo, rope, look, hint, fields, terms, help"
 
-test "the help lists rope after undo" {
-  at = help.lines().find_where(line => line.starts_with("undo ")) else panic("undo is listed")
-  expect help.lines()[at + 1]
-    == "rope       choose how many fathoms you have in this field, as in rope 20"
+  examples = rows.filter_map(row => row.cut_text(" as in ").1)
+  expect examples == ["rope 20", "field 3", "terms 3 free A or B C stay B"]
+  for example in examples { expect read_command(example) succeeds }
 }
