@@ -28,13 +28,14 @@ data Word { text: Str, is_after_comma: Bool }
 const separators = ascii_set_where(byte => byte.is_space() or byte == ',')
 
 fn words_of(lower_line: Str) -> List<Word> {
-  var words = List<Word>(), rest = lower_line
+  var words = List<Word>(), end = 0
   loop {
-    start = rest.bytes.skip(0, separators)
-    if start == rest.size { return words }
-    end = start + (rest.bytes[start..].find_in(separators) else rest.size - start)
-    words.push(Word { text: rest[start..end], is_after_comma: rest.bytes[..start].has(',') })
-    rest = rest[end..]
+    start = lower_line.bytes.skip(end, separators)
+    if start == lower_line.size { return words }
+    is_after_comma = lower_line.bytes[end..start].any(byte => byte == ',')
+    end = start
+    while end < lower_line.size and not separators.has(lower_line[end]) { end += 1 }
+    words.push(Word { text: lower_line[start..end], is_after_comma })
   }
 }
 

@@ -83,7 +83,7 @@ fn Game.set_terms(edit self, proposal: Proposal) -> Text {
   }
 
   stop = proposal.stop()
-  if @chart.find_where(other => other.is_own() and other.field.is_like(stop.field)) is some(there) {
+  if @chart.find_where(other => other.field.is_like(stop.field) and other.is_own()) is some(there) {
     return @sail_to(there)
   }
 
