@@ -36,9 +36,9 @@ These are the ones that neither SPEC.md nor README.md gives.
 - `next` goes round to the start after field 12, and shows the logbook if all twelve have been won.
 - A win is logged even after a hint or the answer. Nothing is saved between runs.
 - Capitals make no difference, so `a` is `A` and not `A'`. An empty line is `look`.
-- `pull` and `terms` skip the whole word `and`, as a line of moves does. A line that has nothing
-  else isn't understood. Any other word that's spelled with just the letters of moves is read as
-  moves, such as `new` or `BandC`.
+- Moves, `pull` and `terms` all skip the whole word `and`, but a line of just `and` isn't
+  understood. Any other word that's spelled with just the letters of moves is read as moves, such as
+  `new` or `BandC`.
 - The game exits with 0 at `quit` or the end of its input, and with 2 for an unknown argument or
   input that can't be read.
 
